@@ -1,0 +1,72 @@
+// Reads a number that a test knows to be well formed.
+pub fn of(text: Str) -> Number { parse(text) else panic("a test's number is malformed") }
+
+fn plain(text: Str) -> Text? {
+  number = try parse(text)
+  from_units(number.units(number.places()), number.places()).text
+}
+
+test plain {
+  "12"                                     => "12"
+  "+12"                                    => "12"
+  "-3.50"                                  => "-3.50"
+  "20."                                    => "20"
+  ".5"                                     => "0.5"
+  "-.05"                                   => "-0.05"
+  "-0.0"                                   => "0.0"
+  "007"                                    => "7"
+  "1.2E+003"                               => "1200"
+  "1.25e1"                                 => "12.5"
+  "-4e-3"                                  => "-0.004"
+  "9007199254740993.000000000000000000001" => "9007199254740993.000000000000000000001"
+}
+
+test "what isn't a decimal number is refused" {
+  text = each(
+    "",
+    ".",
+    "-",
+    "-+1",
+    "+-1",
+    "1.2.3",
+    ".-5",
+    "1e",
+    "e5",
+    "1e1.5",
+    "1e2E3",
+    "1 2",
+    "1,5",
+    "NaN",
+    "inf",
+    "0x10",
+    "1_000",
+    "1e1000",
+    "1e-1000",
+    "1e99999999999999999999",
+  )
+  expect parse(text) is none
+}
+
+test "the largest exponents are exact" {
+  expect plain("1e999") == "1" + "0".repeat(999)
+  expect plain("1e-999") == "0." + "0".repeat(998) + "1"
+}
+
+test "a number keeps its spelling, and is compared by its value" {
+  expect of("+1.50E+01").text == "+1.50E+01"
+  expect of("+1.50E+01").has_value_of(of("15"))
+  expect of("-0").has_value_of(of("0.00"))
+  expect not of("0.3").has_value_of(of("0.30000000000000004"))
+  expect not of("-1").has_value_of(of("1"))
+}
+
+test "a whole number may be written with a point or an exponent" {
+  expect of(each("20", "20.", "20.000", "2e1", "200e-1")).to_int() == 20
+  expect of(each("20.5", "2e-1", "1e19")).to_int() is none
+}
+
+test "what is written reads back the same" (units: Int, places: u8) {
+  written = from_units(Integer.from_int(units), places)
+  expect parse(written.text) == written
+  expect written.units(places).to_int() == units
+}
