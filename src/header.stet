@@ -1,0 +1,92 @@
+// A spectrum's keyword lines, each kept as it was written.
+import ./refusal { Refusal }
+
+// The standard puts the colon in column 14.
+const label_width = 13
+const keyword_ends = ascii_set(" \t-")
+
+// One line, such as "#BEAMKV   -kV: 120.0".
+pub type Entry {
+  // In capitals, without its unit or its first #. So a user-defined ##OFFSET isn't OFFSET.
+  pub readonly keyword: Text,
+  // All that comes before the first colon, and all that comes after it.
+  pub readonly label: Text,
+  pub readonly rest: Text,
+}
+
+// Returns the keyword in a name such as "BeamKV -kV", which has lost its first #.
+pub fn keyword_of(name: Str) -> Text {
+  name[..(name.find_in(keyword_ends) else name.size)].upper_ascii()
+}
+
+// Returns none unless the text is one line of the form "#KEYWORD : value".
+pub fn Entry.parse(line: Str) -> Entry? {
+  if line.has('\n') or line.has('\r') { return none }
+  (label, rest) = line.cut(':')
+  keyword = keyword_of(try label.strip_prefix("#"))
+  if keyword.is_empty() { return none }
+
+  // The lines around the data have no value to speak of, so some programs leave out the colon.
+  if rest is none and keyword != "SPECTRUM" and keyword != "ENDOFDATA" { return none }
+  Entry { keyword, label, rest: rest else "" }
+}
+
+fn Entry.standard(keyword: Str, value: Str) -> Entry {
+  Entry { keyword, label: "#{keyword}".pad_end(label_width), rest: " {value}" }
+}
+
+pub fn Entry.line(self) -> Text { "{@label}:{@rest}" }
+
+pub fn Entry.value(self) -> Str { @rest.trim() }
+
+// CRC32C took the place of CHECKSUM in a later edition of the format.
+pub fn is_checksum(keyword: Str) -> Bool { keyword == "CHECKSUM" or keyword == "CRC32C" }
+
+pub type Header {
+  pub readonly entries: List<Entry>,
+  // The lines just before and just after the data.
+  pub readonly data_start: Entry,
+  pub readonly data_end: Entry,
+}
+
+pub fn Header.new() -> Header {
+  Header {
+    entries: [],
+    data_start: Entry.standard("SPECTRUM", "Spectral Data Starts Here"),
+    data_end: Entry.standard("ENDOFDATA", ""),
+  }
+}
+
+// Leaves out a checksum, which would be wrong for any file that we write.
+pub fn Header.add(edit self, take entry: Entry) {
+  if entry.keyword == "SPECTRUM" {
+    @data_start = entry
+  } else if entry.keyword == "ENDOFDATA" {
+    @data_end = entry
+  } else if not is_checksum(entry.keyword) {
+    @entries.push(entry)
+  }
+}
+
+// Returns the keywords in the order in which an EMSA/MAS file has them.
+pub fn Header.keywords(self) -> List<Text> {
+  var keywords = @entries.map(entry => entry.keyword)
+  keywords.push(@data_start.keyword)
+  keywords.push(@data_end.keyword)
+  keywords
+}
+
+// This is for keywords that say how to read the data, so it refuses to choose between two values.
+pub fn Header.get(self, keyword: Str) -> Str? {
+  if @entries.count(entry => entry.keyword == keyword) > 1 {
+    fail Refusal.repeated_keyword(keyword)
+  }
+
+  at = try @entries.find_where(entry => entry.keyword == keyword)
+  @entries[at].value()
+}
+
+// Like `get`, for a keyword that the data can't be read without.
+pub fn Header.need(self, keyword: Str) -> Str {
+  @get(keyword) else fail Refusal.missing_keywords([keyword])
+}

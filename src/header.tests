@@ -1,0 +1,46 @@
+// Reads header lines that a test knows to be well formed.
+pub fn of(lines: [Str]) -> Header {
+  var header = Header.new()
+  for line in lines {
+    header.add(Entry.parse(line) else panic("a test's line is malformed"))
+  }
+
+  header
+}
+
+fn keyword_in(line: Str) -> Text? { Entry.parse(line)?.keyword }
+
+test keyword_in {
+  "#TITLE       : NiO"    => "TITLE"
+  "#title:NiO"            => "TITLE"
+  "#BEAMKV   -kV: 120.0"  => "BEAMKV"
+  "#THICKNESS-nm: 50."    => "THICKNESS"
+  "##OFFSET     : 3"      => "#OFFSET"
+  "#ENDOFDATA"            => "ENDOFDATA"
+  "#TITLE NiO"            => none
+  "TITLE : NiO"           => none
+  "# : NiO"               => none
+  "#TITLE : a\n#DATE : b" => none
+  "#TITLE : a\rb"         => none
+  ""                      => none
+}
+
+test "a line is kept as it was written" {
+  line = each("#TIME        : 12:00", "#BeamKV   -kV:120.0  ", "##Note:", "#A : \"b\", c")
+  expect Entry.parse(line)?.line() == line
+}
+
+test "checksums are left out, and the lines around the data come last" {
+  header = of(["#SPECTRUM : go", "#B : 1", "#CHECKSUM : 9", "#A : 2", "#crc32c : 0F", "#B : 3"])
+  expect header.keywords() == ["B", "A", "B", "SPECTRUM", "ENDOFDATA"]
+  expect header.data_start.line() == "#SPECTRUM : go"
+  expect header.data_end.line() == "#ENDOFDATA   : "
+}
+
+test "a value is looked up only if there's no doubt about it" {
+  header = of(["#OFFSET -eV:  1.5 ", "##OFFSET : 2", "#NPOINTS : 3", "#NPOINTS : 4"])
+  expect header.need("OFFSET") == "1.5"
+  expect header.get("XPERCHAN") is none
+  expect header.need("XPERCHAN") fails :missing_keywords(["XPERCHAN"])
+  expect header.get("NPOINTS") fails :repeated_keyword("NPOINTS")
+}
