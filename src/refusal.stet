@@ -1,9 +1,15 @@
 // The reasons for which a file is refused, and how each is put to the user.
+import ./number
 
 pub type Refusal =
   | missing_keywords(List<Text>)
   | out_of_order(keyword: Text, found_after: Text)
   | repeated_keyword(Text)
+  | bad_value(keyword: Text, value: Text, expected: Text)
+  | wrong_point_count(declared: Int, found: Int)
+  | bad_line(line: Int, fault: LineFault)
+
+pub type LineFault = not_a_header_line | not_a_number(Text) | unpaired_energy | after_the_end
 
 pub fn Refusal.message(self) -> Text {
   match self {
@@ -12,5 +18,26 @@ pub fn Refusal.message(self) -> Text {
     :out_of_order(keyword, found_after) =>
       "required keywords are out of order: #{keyword} must come before #{found_after}"
     :repeated_keyword(keyword) => "#{keyword} is given more than once"
+    :bad_value(keyword, value, expected) => "#{keyword} must be {expected}, but is {quoted(value)}"
+    :wrong_point_count(declared, found) =>
+      "#NPOINTS declares {declared.with_noun("point", "points")}, but the data has {found}"
+    :bad_line(line, fault) => "line {line}: {fault.message()}"
   }
+}
+
+fn LineFault.message(self) -> Text {
+  match self {
+    :not_a_header_line => "expected a header line of the form #KEYWORD : value"
+    :not_a_number("") => "a value is missing"
+    :not_a_number(text) =>
+      "{quoted(text)} isn't a decimal number with an exponent within ±{number.max_exponent}"
+    :unpaired_energy => "an energy has no count, though #DATATYPE is XY"
+    :after_the_end => "only a checksum may follow #ENDOFDATA"
+  }
+}
+
+// A damaged file can have a very long value, and its start is enough to find it by.
+fn quoted(text: Str) -> Text {
+  start = text.first_bytes(40)
+  if start.size < text.size { "\"{start}...\"" } else { "\"{text}\"" }
 }

@@ -1,7 +1,9 @@
+pub fn of_words(keywords: Str) -> Required {
+  Required { keywords: keywords.words().map(word => Text(word)) }
+}
+
 fn verdict(found: Str) -> Text {
-  Required { keywords: ["A", "B", "C"] }.check(found.words().map(word => Text(word))) catch e {
-    return e.message()
-  }
+  of_words("A B C").check(found.words().map(word => Text(word))) catch e { return e.message() }
 
   "accepted"
 }

@@ -1,0 +1,33 @@
+// A spectrum, whichever format it came from.
+import ./header { Header }
+import ./number { Number }
+import ./refusal { Refusal }
+
+pub data Point { energy: Number, count: Number }
+
+pub type Spectrum { pub readonly header: Header, pub readonly points: List<Point> }
+
+// Both formats are read through here, so a header that one accepts can be written as the other.
+pub fn Spectrum.new(take header: Header, take points: List<Point>) -> Spectrum {
+  if whole_value(header, "NPOINTS", 0) is some(declared) and declared != points.size {
+    fail Refusal.wrong_point_count(declared, points.size)
+  }
+
+  _ = points_per_line(header)
+  for keyword in ["DATATYPE", "XPERCHAN", "OFFSET"] { _ = header.get(keyword) }
+  Spectrum { header, points }
+}
+
+pub fn points_per_line(header: Header) -> Int { whole_value(header, "NCOLUMNS", 1) else 1 }
+
+// Returns none if the header doesn't have the keyword.
+fn whole_value(header: Header, keyword: Str, least: Int) -> Int? {
+  value = try header.get(keyword)
+  if number.parse(value)?.to_int() is some(whole) and whole >= least { return whole }
+  fail Refusal.bad_value(keyword, value, "a whole number of {least} or more")
+}
+
+// Reads an energy or a count.
+pub fn read_number(text: Str, line: Int) -> Number {
+  number.parse(text) else fail Refusal.bad_line(line, :not_a_number(text))
+}
