@@ -1,4 +1,5 @@
 // The reasons for which a file is refused, and how each is put to the user.
+import csv
 import ./number
 
 pub type Refusal =
@@ -9,7 +10,14 @@ pub type Refusal =
   | wrong_point_count(declared: Int, found: Int)
   | bad_line(line: Int, fault: LineFault)
 
-pub type LineFault = not_a_header_line | not_a_number(Text) | unpaired_energy | after_the_end
+pub type LineFault =
+  | not_a_header_line
+  | not_a_number(Text)
+  | unpaired_energy
+  | after_the_end
+  | not_csv(csv.ErrorKind)
+  | not_a_header_row
+  | not_two_cells(found: Int)
 
 pub fn Refusal.message(self) -> Text {
   match self {
@@ -33,6 +41,10 @@ fn LineFault.message(self) -> Text {
       "{quoted(text)} isn't a decimal number with an exponent within ±{number.max_exponent}"
     :unpaired_energy => "an energy has no count, though #DATATYPE is XY"
     :after_the_end => "only a checksum may follow #ENDOFDATA"
+    :not_csv(kind) => "{kind.message()}"
+    :not_a_header_row => "expected a header row of the form #KEYWORD,: value"
+    :not_two_cells(found) =>
+      "expected an energy, a comma and a count, but found {found.with_noun("cell", "cells")}"
   }
 }
 

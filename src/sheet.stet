@@ -5,7 +5,9 @@
 // into a date or running it as a formula.
 import csv
 import ./header { Entry, Header }
-import ./spectrum { Spectrum }
+import ./refusal { Refusal }
+import ./required { Required }
+import ./spectrum { Point, Spectrum, read_number }
 
 pub fn write(spectrum: Spectrum) -> Text {
   var out = csv.Writer.for_programs(',', line_ending: :lf)
@@ -23,3 +25,53 @@ pub fn write(spectrum: Spectrum) -> Text {
 }
 
 fn write_entry(edit out: csv.Writer, entry: Entry) { out.write_row([entry.label, ":{entry.rest}"]) }
+
+pub fn read(text: Str, required: Required) -> Spectrum {
+  var rows = csv.reader(text, ','), header = Header.new(), points = List<Point>()
+  var is_in_header = true
+  while next_row(edit rows) {
+    cells = without_padding(rows.row)
+    if cells.is_empty() { continue }
+    if is_in_header and cells[0].starts_with("#") {
+      header.add(read_entry(cells) else fail Refusal.bad_line(rows.line, :not_a_header_row))
+      continue
+    }
+
+    if not (is_in_header and are_column_names(cells)) { points.push(read_point(cells, rows.line)) }
+    is_in_header = false
+  }
+
+  required.check(header.keywords())
+  Spectrum(header, points)
+}
+
+fn next_row(edit rows: csv.Reader) -> Bool {
+  rows.next() catch e { fail Refusal.bad_line(e.line, :not_csv(e.kind)) }
+}
+
+// A spreadsheet fills each row out to the width of the widest.
+fn without_padding(row: [Text]) -> [Text] {
+  last = row.find_last_where(cell => not cell.is_blank()) else return []
+  row[..last + 1]
+}
+
+// Also takes a whole header line in one cell, as it is when pasted from an EMSA/MAS file.
+fn read_entry(cells: [Text]) -> Entry? {
+  match cells {
+    [line] => Entry.parse(line)
+    [label, rest] if rest.starts_with(":") and not label.has(':') => Entry.parse("{label}{rest}")
+    else => none
+  }
+}
+
+// Not just any words will do, or swapped columns and a mistyped first point would go unnoticed.
+fn are_column_names(cells: [Text]) -> Bool {
+  [first, second] = cells else return false
+  first.trim().lower_ascii().starts_with("energy")
+    and second.trim().lower_ascii().starts_with("count")
+}
+
+fn read_point(cells: [Text], line: Int) -> Point {
+  [energy, count] = cells else fail Refusal.bad_line(line, :not_two_cells(cells.size))
+  Point { energy: read_number(energy.trim(), line), count: read_number(count.trim(), line) }
+}

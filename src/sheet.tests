@@ -1,0 +1,54 @@
+import ./required { of_words }
+
+// Returns the CSV as we would write it, or the reason for refusing it.
+fn rewritten(text: Str) -> Text {
+  write(read(text, of_words("")) catch e { return e.message() })
+}
+
+test "what we write reads back the same" {
+  text = """
+    #TITLE       ,": a, ""b"" "
+    #TIME,: 12:00
+    "##A,B",:=1+1
+    #SPECTRUM,: here
+    #ENDOFDATA,:
+    energy,count
+    1.50,-2E+3
+
+    """
+  expect rewritten(text) == text
+}
+
+test "a sheet may have been typed or saved by a spreadsheet" {
+  text = each(
+    "#A,: b\r\nEnergy (eV), Counts\r\n 1 , 2 \r\n",
+    "#A,: b,\n,,\nenergy,count,\n\n\"1\",\"2\",\n,,\n",
+    "#A: b\n#CHECKSUM,: 5\n1,2",
+  )
+  expect rewritten(text) == "#A,: b\nenergy,count\n1,2\n"
+}
+
+const bad_header_row = "line 1: expected a header row of the form #KEYWORD,: value"
+
+test rewritten {
+  "#NPOINTS,: 2\n1,2"  => "#NPOINTS declares 2 points, but the data has 1"
+  "#A,b"               => bad_header_row
+  "#A,: b, c"          => bad_header_row
+  "#A: b,: c"          => bad_header_row
+  "#A,\": b\n#C : d\"" => bad_header_row
+  "1,2\n3,\"4"         => "line 2: a quote isn't closed"
+  "1,2\n3,"            => "line 2: expected an energy, a comma and a count, but found 1 cell"
+  "1;2"                => "line 1: expected an energy, a comma and a count, but found 1 cell"
+  "1,2,3"              => "line 1: expected an energy, a comma and a count, but found 3 cells"
+  ",2"                 => "line 1: a value is missing"
+}
+
+test "only the header and the column names may be words" {
+  text = each("count,energy", "1o,2", "1,2\nenergy,count", "1,2\n#A,: b", "\"1,5\",2")
+  expect read(text, of_words("")) fails :bad_line(_, :not_a_number(_))
+}
+
+test "the required keywords are checked" {
+  expect read("#A,: 1\n#B,: 2", of_words("B A")) fails :out_of_order("B", "A")
+  expect read("energy,count\n1,2", Required.standard()) fails :missing_keywords(_)
+}
