@@ -90,3 +90,11 @@ pub fn Header.get(self, keyword: Str) -> Str? {
 pub fn Header.need(self, keyword: Str) -> Str {
   @get(keyword) else fail Refusal.missing_keywords([keyword])
 }
+
+// Replaces a keyword's value and keeps its unit, or else adds the keyword at the end.
+pub fn Header.set(edit self, keyword: Str, value: Str) {
+  match @entries.find_where(entry => entry.keyword == keyword) {
+    some(at) => @entries[at].rest = " {value}"
+    none => @entries.push(Entry.standard(keyword, value))
+  }
+}

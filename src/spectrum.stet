@@ -18,6 +18,8 @@ pub fn Spectrum.new(take header: Header, take points: List<Point>) -> Spectrum {
   Spectrum { header, points }
 }
 
+pub fn Spectrum.energies(self) -> List<Number> { @points.map(point => point.energy) }
+
 pub fn points_per_line(header: Header) -> Int { whole_value(header, "NCOLUMNS", 1) else 1 }
 
 // Returns none if the header doesn't have the keyword.
