@@ -1,11 +1,22 @@
 // Whole conversions, from one file's bytes to another's.
 import ./emsa
+import ./layout { Change }
 import ./required { Required }
 import ./sheet
 
-pub fn to_csv(input: [u8], required: Required) -> List<u8> {
+pub type Direction = to_csv | from_csv
+
+pub data Converted { bytes: List<u8>, changes: List<Change> = [] }
+
+pub fn run(direction: Direction, input: [u8], required: Required) -> Converted {
   (text, encoding) = decode(input)
-  encode(sheet.write(emsa.read(text, required)), encoding)
+  match direction {
+    :to_csv => Converted { bytes: encode(sheet.write(emsa.read(text, required)), encoding) }
+    :from_csv => {
+      (written, changes) = emsa.write(sheet.read(text, required))
+      Converted { bytes: encode(written, encoding), changes }
+    }
+  }
 }
 
 // Instruments write signs such as µ in whatever encoding their computer had. Any bytes can be read

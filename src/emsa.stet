@@ -1,10 +1,11 @@
 // The EMSA/MAS text format.
 import ./axis
 import ./header { Entry, Header, is_checksum }
+import ./layout { Change }
 import ./number { Number }
 import ./refusal { Refusal }
 import ./required { Required }
-import ./spectrum { Point, Spectrum, read_number }
+import ./spectrum { Point, Spectrum, points_per_line, read_number }
 
 pub fn read(text: Str, required: Required) -> Spectrum {
   // Old Macs ended lines with a lone CR, and DOS ended files with Ctrl-Z.
@@ -42,10 +43,10 @@ fn add_header_line(edit header: Header, line: Str, line_number: Int) {
 }
 
 fn read_points(header: Header, lines: [Str], first_line: Int) -> List<Point> {
-  layout = header.need("DATATYPE")
-  if layout.equals_no_case_ascii("XY") { return read_pairs(lines, first_line) }
-  if layout.equals_no_case_ascii("Y") { return read_counts(header, lines, first_line) }
-  fail Refusal.bad_value("DATATYPE", layout, "Y or XY")
+  datatype = header.need("DATATYPE")
+  if datatype.equals_no_case_ascii("XY") { return read_pairs(lines, first_line) }
+  if datatype.equals_no_case_ascii("Y") { return read_counts(header, lines, first_line) }
+  fail Refusal.bad_value("DATATYPE", datatype, "Y or XY")
 }
 
 fn read_pairs(lines: [Str], first_line: Int) -> List<Point> {
@@ -89,4 +90,23 @@ fn numbers_in(line: Str, line_number: Int) -> List<Number> {
   }
 
   numbers
+}
+
+// Returns the file, and the header values that had to change.
+pub fn write(spectrum: Spectrum) -> (Text, List<Change>) {
+  chosen = layout.choose(spectrum)
+  var out = ""
+  for entry in chosen.header.entries { out.add("{entry.line()}\r\n") }
+  out.add("{chosen.header.data_start.line()}\r\n")
+  for points in spectrum.points.chunks(points_per_line(chosen.header)) {
+    out.add("{data_line(points, chosen.is_y_only)}\r\n")
+  }
+
+  out.add("{chosen.header.data_end.line()}\r\n")
+  (out, chosen.changes)
+}
+
+fn data_line(points: [Point], is_y_only: Bool) -> Text {
+  if is_y_only { return points.map(point => "{point.count.text},").join(" ") }
+  points.map(point => "{point.energy.text}, {point.count.text}").join(", ")
 }

@@ -2,13 +2,14 @@
 import cli
 import io
 import system
-import ./convert
+import ./convert { Direction }
 import ./refusal { Refusal }
 import ./required { Required }
 
 // Converts EMSA/MAS spectrum files to CSV and back.
 type Command =
-  | to_csv(Options)  // convert an EMSA/MAS file to CSV
+  | to_csv(Options)    // convert an EMSA/MAS file to CSV
+  | from_csv(Options)  // convert CSV back to an EMSA/MAS file
 
 data Options {
   file: cli.FileOrDash?,  // the file to convert, or standard input if there's none
@@ -19,22 +20,30 @@ Options is cli.Cli { file as "FILE" }
 
 type Failure = refused(Refusal) | unreadable(io.Error) | unwritable(io.Error)
 
-fn run(options: Options) {
+fn run(direction: Direction, options: Options) {
   input = io.reader_or_stdin(options.file?.path()).read_all() catch e { fail Failure.unreadable(e) }
-  output = convert.to_csv(input, Required.standard()) catch e { fail Failure.refused(e) }
-  io.with_stdout(add => add(output)) catch e { fail Failure.unwritable(e) }
+  output = convert.run(direction, input, Required.standard()) catch e { fail Failure.refused(e) }
+  io.with_stdout(add => add(output.bytes)) catch e { fail Failure.unwritable(e) }
+  for change in output.changes { say("{input_name(options)}: {change.message()}") }
 }
 
 fn input_name(options: Options) -> Text { options.file?.file()?.text() else "standard input" }
 
+fn say(message: Str) { Log.line("emsa: {system.unquoted_line(message)}") }
+
 fn report(exit_code: u8, message: Str) -> u8 {
-  io.report(exit_code, "emsa: {system.unquoted_line(message)}")
+  say(message)
+  exit_code
 }
 
 fn main() -> u8 {
   command = cli.read<Command>("emsa") catch e { return cli.report(e) }
-  :to_csv(options) = command
-  run(options) catch failure {
+  (direction, options) = match command {
+    :to_csv(given) => (Direction.to_csv, given)
+    :from_csv(given) => (Direction.from_csv, given)
+  }
+
+  run(direction, options) catch failure {
     return match failure {
       :refused(refusal) => report(1, "{input_name(options)}: {refusal.message()}")
       :unreadable(e) => report(2, "can't read {e}")

@@ -45,6 +45,38 @@ test "a bad file is refused with its reason, and nothing is printed" with scenar
   })
 }
 
+test "a round trip gives back the same file, in either layout" with scenarios {
+  with_tool(() => {
+    expect run_command("from-csv counts.csv") == CommandResult { stdout: counts_msa }
+    pairs_csv = run_command("to-csv", input: pairs_msa).stdout
+    expect run_command("from-csv", input: pairs_csv) == CommandResult { stdout: pairs_msa }
+  })
+}
+
+test "moving one energy turns counts alone into pairs" with scenarios {
+  with_tool(() => {
+    moved = run_command("from-csv", input: counts_csv.replace("532.3,", "532.3000001,"))
+    expect moved.exit_code == 0
+    expect moved.stdout.contains("#DATATYPE    : XY\r\n")
+    expect moved.stdout.ends_with("532.2, 6694.\r\n532.3000001, 5034.\r\n#ENDOFDATA   : \r\n")
+    expect moved.stderr.lines() == [
+      `emsa: standard input: changed #NCOLUMNS from "4." to "1" to suit the data`,
+      `emsa: standard input: changed #DATATYPE from "Y" to "XY" to suit the data`,
+    ]
+  })
+}
+
+test "a bad CSV is refused for the same reasons" with scenarios {
+  with_tool(() => {
+    expect run_command("from-csv", input: counts_csv.replace("#OWNER", "#AUTHOR"))
+      == refused("required keyword #OWNER is missing")
+    expect run_command("from-csv", input: "#OWNER,: me\n{counts_csv}")
+      == refused("required keywords are out of order: #FORMAT must come before #OWNER")
+    expect run_command("from-csv", input: "{counts_csv}532.4,1\n")
+      == refused("#NPOINTS declares 6 points, but the data has 7")
+  })
+}
+
 test "a missing file or a wrong command exits with 2" with scenarios {
   with_tool(() => {
     expect run_command("to-csv x")
