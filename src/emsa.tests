@@ -1,5 +1,3 @@
-import ./required { of_words }
-
 const counts_only = """
   #NPOINTS     : 3.
   #NCOLUMNS    : 2.
@@ -14,7 +12,8 @@ const counts_only = """
 
 // Returns the points, or the reason for refusing the file.
 fn outcome(text: Str) -> Text {
-  found = read(text, of_words("")) catch e { return e.message() }
+  nothing = Required.parse("")
+  found = read(text, nothing) catch e { return e.message() }
   found.points.map(point => "{point.energy.text}={point.count.text}").join(" ")
 }
 
@@ -61,7 +60,10 @@ test edited {
 }
 
 test "the required keywords are checked" {
-  expect read(counts_only, of_words("OFFSET NPOINTS")) fails :out_of_order("OFFSET", "NPOINTS")
+  expect read(counts_only, Required.parse("OFFSET,NPOINTS")) fails :out_of_order(
+    "OFFSET",
+    "NPOINTS",
+  )
   expect read(counts_only, Required.standard()) fails :missing_keywords(_)
 }
 

@@ -13,18 +13,23 @@ type Command =
 
 data Options {
   file: cli.FileOrDash?,  // the file to convert, or standard input if there's none
+  required: Text?,  // the keywords that the file must have, in order, in place of the standard ones
 }
 
 Command is cli.Cli
-Options is cli.Cli { file as "FILE" }
+Options is cli.Cli { file as "FILE", required as "-r --required KEYWORD,..." }
 
 type Failure = refused(Refusal) | unreadable(io.Error) | unwritable(io.Error)
 
-fn run(direction: Direction, options: Options) {
+fn run(direction: Direction, required: Required, options: Options) {
   input = io.reader_or_stdin(options.file?.path()).read_all() catch e { fail Failure.unreadable(e) }
-  output = convert.run(direction, input, Required.standard()) catch e { fail Failure.refused(e) }
+  output = convert.run(direction, input, required) catch e { fail Failure.refused(e) }
   io.with_stdout(add => add(output.bytes)) catch e { fail Failure.unwritable(e) }
   for change in output.changes { say("{input_name(options)}: {change.message()}") }
+}
+
+fn required_keywords(options: Options) -> Required {
+  if options.required is some(list) { Required.parse(list) } else { Required.standard() }
 }
 
 fn input_name(options: Options) -> Text { options.file?.file()?.text() else "standard input" }
@@ -43,7 +48,11 @@ fn main() -> u8 {
     :from_csv(given) => (Direction.from_csv, given)
   }
 
-  run(direction, options) catch failure {
+  required = required_keywords(options) catch e {
+    return cli.report(cli.invalid("emsa", e.message))
+  }
+
+  run(direction, required, options) catch failure {
     return match failure {
       :refused(refusal) => report(1, "{input_name(options)}: {refusal.message()}")
       :unreadable(e) => report(2, "can't read {e}")

@@ -77,6 +77,26 @@ test "a bad CSV is refused for the same reasons" with scenarios {
   })
 }
 
+test "the user's keywords and order replace the standard ones" with scenarios {
+  with_tool(() => {
+    short = "#OFFSET: 1\r\n#XPERCHAN: 2\r\n#DATATYPE: Y\r\n#SPECTRUM:\r\n7,\r\n#ENDOFDATA:\r\n"
+    expect run_command("to-csv", input: short).exit_code == 1
+    sheet = run_command("to-csv --required offset,datatype,spectrum", input: short).stdout
+    expect run_command("from-csv -r offset,datatype", input: sheet)
+      == CommandResult { stdout: short }
+
+    expect run_command("to-csv -r 'BEAMKV,##STAGE' counts.msa")
+      == CommandResult { stdout: counts_csv }
+    expect run_command("to-csv -r TITLE,LIVETIME", input: counts_msa)
+      == refused("required keyword #LIVETIME is missing")
+    expect run_command("from-csv -r TIME,DATE", input: counts_csv)
+      == refused("required keywords are out of order: #TIME must come before #DATE")
+
+    twice = run_command("to-csv -r TIME,TIME counts.msa")
+    expect twice.exit_code == 2 and twice.stderr.contains("--required lists a keyword twice")
+  })
+}
+
 test "a missing file or a wrong command exits with 2" with scenarios {
   with_tool(() => {
     expect run_command("to-csv x")

@@ -1,4 +1,5 @@
 // The keywords that a file must have, and their order.
+import ./header { is_checksum, keyword_of }
 import ./refusal { Refusal }
 
 pub type Required { pub readonly keywords: List<Text> }
@@ -11,6 +12,31 @@ pub fn Required.standard() -> Required {
       "YUNITS", "DATATYPE", "XPERCHAN", "OFFSET",
     ],
   }
+}
+
+pub table ListFault | message: LogLine {
+  not_a_keyword     | "--required takes keywords, without units, that are separated by commas"
+  repeated          | "--required lists a keyword twice"
+  checksum          | "--required can't list a checksum, since checksums are left out"
+}
+
+// Reads a list such as "FORMAT, #title, ##STAGE". A blank list requires nothing.
+pub fn Required.parse(list: Str) -> Required {
+  var keywords = List<Text>()
+  if list.is_blank() { return Required { keywords } }
+  for item in list.split(',') {
+    name = item.trim().trim_prefix("#")
+    keyword = keyword_of(name)
+    if name.is_empty() or name.has(':') or keyword.size != name.size {
+      fail ListFault.not_a_keyword
+    }
+
+    if is_checksum(keyword) { fail ListFault.checksum }
+    if keywords.has(keyword) { fail ListFault.repeated }
+    keywords.push(keyword)
+  }
+
+  Required { keywords }
 }
 
 // Other keywords may come anywhere, and a required one may be repeated, as a long TITLE is.

@@ -1,9 +1,7 @@
-pub fn of_words(keywords: Str) -> Required {
-  Required { keywords: keywords.words().map(word => Text(word)) }
-}
-
 fn verdict(found: Str) -> Text {
-  of_words("A B C").check(found.words().map(word => Text(word))) catch e { return e.message() }
+  Required { keywords: ["A", "B", "C"] }.check(found.words().map(word => Text(word))) catch e {
+    return e.message()
+  }
 
   "accepted"
 }
@@ -31,4 +29,12 @@ test "no two standard keywords can be swapped, and none can be left out" {
   found = copy standard.keywords
   removed = found.remove(at)
   expect standard.check(found) fails Refusal(refusal) and refusal == :missing_keywords([removed])
+}
+
+test "the user's list is read like a header's keywords" {
+  expect Required.parse("FORMAT, #title ,##Stage").keywords == ["FORMAT", "TITLE", "#STAGE"]
+  expect Required.parse("").keywords.is_empty()
+  expect Required.parse("A,b,#a") fails :repeated
+  expect Required.parse("A,checksum") fails :checksum
+  expect Required.parse(each("A,,B", "A,", "#", "A B", "BEAMKV-kV", "A:")) fails :not_a_keyword
 }

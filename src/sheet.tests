@@ -1,8 +1,7 @@
-import ./required { of_words }
-
 // Returns the CSV as we would write it, or the reason for refusing it.
 fn rewritten(text: Str) -> Text {
-  write(read(text, of_words("")) catch e { return e.message() })
+  nothing = Required.parse("")
+  write(read(text, nothing) catch e { return e.message() })
 }
 
 test "what we write reads back the same" {
@@ -45,10 +44,10 @@ test rewritten {
 
 test "only the header and the column names may be words" {
   text = each("count,energy", "1o,2", "1,2\nenergy,count", "1,2\n#A,: b", "\"1,5\",2")
-  expect read(text, of_words("")) fails :bad_line(_, :not_a_number(_))
+  expect read(text, Required.parse("")) fails :bad_line(_, :not_a_number(_))
 }
 
 test "the required keywords are checked" {
-  expect read("#A,: 1\n#B,: 2", of_words("B A")) fails :out_of_order("B", "A")
+  expect read("#A,: 1\n#B,: 2", Required.parse("B,A")) fails :out_of_order("B", "A")
   expect read("energy,count\n1,2", Required.standard()) fails :missing_keywords(_)
 }
