@@ -13,18 +13,30 @@ type Command =
 
 data Options {
   file: cli.FileOrDash?,  // the file to convert, or standard input if there's none
+  out: cli.FileOrDash?,  // where to write, in place of standard output
   required: Text?,  // the keywords that the file must have, in order, in place of the standard ones
 }
 
 Command is cli.Cli
-Options is cli.Cli { file as "FILE", required as "-r --required KEYWORD,..." }
 
-type Failure = refused(Refusal) | unreadable(io.Error) | unwritable(io.Error)
+Options is cli.Cli {
+  file as "FILE", out as "-o --out FILE", required as "-r --required KEYWORD,..."
+}
+
+type Failure = refused(Refusal) | unreadable(io.Error) | unwritable(io.Error) | output_is_input
 
 fn run(direction: Direction, required: Required, options: Options) {
   input = io.reader_or_stdin(options.file?.path()).read_all() catch e { fail Failure.unreadable(e) }
+  if options.file?.path() is some(source) and options.out?.path() is some(target) {
+    is_same = io.is_same_file(source, target) catch e { fail Failure.unwritable(e) }
+    if is_same { fail Failure.output_is_input }
+  }
+
   output = convert.run(direction, input, required) catch e { fail Failure.refused(e) }
-  io.with_stdout(add => add(output.bytes)) catch e { fail Failure.unwritable(e) }
+  io.save_or_print(options.out?.path(), add => add(output.bytes)) catch e {
+    fail Failure.unwritable(e)
+  }
+
   for change in output.changes { say("{input_name(options)}: {change.message()}") }
 }
 
@@ -57,6 +69,7 @@ fn main() -> u8 {
       :refused(refusal) => report(1, "{input_name(options)}: {refusal.message()}")
       :unreadable(e) => report(2, "can't read {e}")
       :unwritable(e) => report(3, "can't write {e}")
+      :output_is_input => report(2, "--out names the input file")
     }
   }
 

@@ -1,5 +1,8 @@
 // These tests run the real main on a simulated machine.
-import server/scenarios { CommandResult, run_command, start_command }
+import server/scenarios {
+  CommandResult, check_all_or_nothing, check_concurrent, read_file, run_command, start_command,
+  write_file,
+}
 
 const counts_msa: Str = embed "../samples/counts.msa"
 const counts_csv: Str = embed "../samples/counts.csv"
@@ -94,6 +97,40 @@ test "the user's keywords and order replace the standard ones" with scenarios {
 
     twice = run_command("to-csv -r TIME,TIME counts.msa")
     expect twice.exit_code == 2 and twice.stderr.contains("--required lists a keyword twice")
+  })
+}
+
+test "--out writes a file, unless the input is refused" with scenarios {
+  with_tool(() => {
+    expect run_command("to-csv counts.msa -o new.csv") == CommandResult {}
+    expect read_file("new.csv") == counts_csv
+    expect run_command("to-csv -o new.csv", input: "nonsense").exit_code == 1
+    expect read_file("new.csv") == counts_csv
+    expect run_command("to-csv -o other.csv", input: "nonsense").exit_code == 1
+    expect read_file("other.csv") is none
+    expect run_command("to-csv counts.msa -o nowhere/new.csv").exit_code == 3
+  })
+}
+
+test "the input is never overwritten" with scenarios {
+  with_tool(() => {
+    expect run_command("to-csv counts.msa -o ./counts.msa")
+      == CommandResult { exit_code: 2, stderr: "emsa: --out names the input file\n" }
+    expect read_file("counts.msa") == counts_msa
+  })
+}
+
+test "whatever fails, the output is the old file or the new one" with scenarios {
+  with_tool(() => {
+    write_file("out.msa", pairs_msa)
+    check_all_or_nothing("from-csv counts.csv -o out.msa", reads: ["to-csv out.msa"])
+  })
+}
+
+test "a file is never seen half written" with scenarios {
+  with_tool(() => {
+    write_file("out.msa", pairs_msa)
+    check_concurrent("from-csv counts.csv -o out.msa", "to-csv out.msa")
   })
 }
 

@@ -13,3 +13,14 @@ sed /OWNER/d "$samples/counts.msa" | "$PROGRAM" to-csv > out 2> err || code=$?
 test "$code" = 1
 test ! -s out
 grep -q 'required keyword #OWNER is missing' err
+
+# A link to the input is still the input.
+cp "$samples/counts.msa" in.msa
+ln -s in.msa link.csv
+code=0
+"$PROGRAM" to-csv in.msa -o link.csv 2> err || code=$?
+test "$code" = 2
+cmp in.msa "$samples/counts.msa"
+
+"$PROGRAM" to-csv in.msa -o out.csv
+cmp out.csv "$samples/counts.csv"
