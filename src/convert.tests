@@ -1,0 +1,76 @@
+import ./refusal { Refusal }
+
+fn to_csv(input: [u8]) -> List<u8> { run(:to_csv, input, Required.parse("")).bytes }
+
+fn from_csv(input: [u8]) -> List<u8> { run(:from_csv, input, Required.parse("")).bytes }
+
+// With so few gaps to choose from, even and nearly even spacings both come up often.
+table Gap   | hundredths: Int {
+  tenth     | 10
+  nearly    | 11
+  zero      | 0
+  backwards | -10
+}
+
+fn spelled(hundredths: Int) -> Text {
+  sign = if hundredths < 0 { "-" } else { "" }
+  "{sign}{hundredths.abs() / 100}.{(hundredths.abs() % 100).zero_pad(2)}"
+}
+
+test "CSV is Y-only just when its gaps are equal, and its points come back" (
+  first: i16,
+  steps: List<(Gap, Int)>,
+  extra_columns: u8,
+) {
+  var energy = Int(first), rows = "energy,count\n{spelled(first)},1.0E+00\n"
+  for (gap, count) in steps {
+    energy += gap.hundredths
+    rows.add("{spelled(energy)},{count}\n")
+  }
+
+  header = "#NPOINTS,: {steps.size + 1}\n#NCOLUMNS,: {extra_columns % 5 + 1}\n#DATATYPE,: XY\n"
+  file = from_csv(header + rows)
+  is_even = steps.all(step => step.0 == steps[0].0)
+  expect file.contains(if is_even { "#DATATYPE: Y\r\n" } else { "#DATATYPE: XY\r\n" })
+  expect to_csv(file).ends_with(rows)
+}
+
+test "optional lines come back byte for byte, in any encoding" (values: List<List<u8>>) {
+  var file = copy "#DATATYPE: Y\r\n".bytes
+  for value in values {
+    file.append(concat(["##NOTE -x:", value.filter(byte => byte != '\r' and byte != '\n'), "\r\n"]))
+  }
+
+  file.extend("#XPERCHAN: 1\r\n#OFFSET: 0\r\n#SPECTRUM:\r\n5,\r\n#ENDOFDATA:\r\n")
+  expect from_csv(to_csv(file)) == file
+}
+
+test "a micro sign stays in its own encoding" {
+  micro: List<u8> = if each(true, false) { [0xB5] } else { [0xC2, 0xB5] }
+  file = concat(["#SPOT: 2 ", micro, "m\n#DATATYPE: XY\n#SPECTRUM:\n#ENDOFDATA:\n"])
+  sheet = to_csv(concat(["\u{feff}", file]))
+  expect sheet.starts_with(concat(["#SPOT,: 2 ", micro, "m\n"]))
+  expect from_csv(sheet).starts_with(concat(["#SPOT: 2 ", micro, "m\r\n"]))
+}
+
+const counts_msa: [u8] = embed "../samples/counts.msa"
+const pairs_msa: [u8] = embed "../samples/pairs.msa"
+
+// Changes one byte of a sample, or deletes it.
+test "a damaged file is refused, or else its points survive a round trip" (
+  is_pairs: Bool,
+  from_end: u16,
+  new_byte: u8?,
+) {
+  var file = copy (if is_pairs { pairs_msa } else { counts_msa })
+  at = file.size - 1 - Int(from_end) % file.size
+  if new_byte is some(byte) { file[at] = byte } else { _ = file.remove(at) }
+  sheet = to_csv(file) catch Refusal(_) { return }
+
+  before = emsa.read(decode(file).0, Required.parse("")).points
+  after = emsa.read(decode(from_csv(sheet)).0, Required.parse("")).points
+  expect after.size == before.size
+  for index, point in before {
+    expect after[index].energy.has_value_of(point.energy) and after[index].count == point.count
+  }
+}

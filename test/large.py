@@ -1,0 +1,42 @@
+#!/usr/bin/env python3
+# Converts a spectrum far larger than any detector's, and checks it with Python's own CSV reader
+# and decimal arithmetic.
+import csv
+import io
+import os
+import subprocess
+from decimal import Decimal
+
+POINTS = 200_000
+OFFSET, STEP = "-4.7512E+02", "0.0100001"
+
+
+def convert(command, text):
+    done = subprocess.run(
+        [os.environ["PROGRAM"], command, "--required", "NPOINTS"],
+        input=text.encode(), capture_output=True, check=True, timeout=120)
+    return done.stdout.decode()
+
+
+def points_in(sheet):
+    rows = list(csv.reader(io.StringIO(sheet)))
+    assert all(len(row) == 2 for row in rows)
+    return [(Decimal(energy), count) for energy, count in rows[rows.index(["energy", "count"]) + 1:]]
+
+
+counts = [f"{position * 7919 % 100003}." for position in range(POINTS)]
+lines = [f"#NPOINTS: {POINTS}", "#DATATYPE: Y", f"#XPERCHAN: {STEP}", f"#OFFSET: {OFFSET}",
+         "#SPECTRUM:", *(count + "," for count in counts), "#ENDOFDATA:"]
+original = "".join(line + "\r\n" for line in lines)
+
+sheet = convert("to-csv", original)
+expected = [(Decimal(OFFSET) + Decimal(STEP) * position, count) for position, count in enumerate(counts)]
+assert points_in(sheet) == expected
+assert convert("from-csv", sheet) == original
+
+# One more digit on the very last energy makes the whole spectrum uneven.
+start, _, last_count = sheet.rpartition(",")
+uneven = f"{start}1,{last_count}"
+pairs = convert("from-csv", uneven)
+assert "#DATATYPE: XY\r\n" in pairs
+assert points_in(convert("to-csv", pairs)) == points_in(uneven)
