@@ -3,7 +3,13 @@ import ./number { Number }
 
 // Returns the energies of `count` points that have counts alone.
 pub fn rebuild(offset: Number, step: Number, count: Size) -> List<Number> {
-  places = max(offset.places(), step.places())
+  spec finest = max(offset.places, step.places)
+  claim result.size == count
+  claim every position, energy in result {
+    energy.places == finest and energy.at(finest) == offset.at(finest) + step.at(finest) * position
+  }
+
+  places = max(offset.places, step.places)
   first = offset.units(places)
   gap = step.units(places)
   var energies = List<Number>()
@@ -17,8 +23,24 @@ pub fn rebuild(offset: Number, step: Number, count: Size) -> List<Number> {
 // Fewer than two energies are evenly spaced whatever the step is.
 pub type Spacing = any_step | even(Number) | uneven
 
+spec fn has_equal_gaps(energies: [Number], places: Int) -> Bool {
+  every at in 2..energies.size {
+    energies[at].at(places) - energies[at - 1].at(places)
+      == energies[1].at(places) - energies[0].at(places)
+  }
+}
+
 // The tolerance is zero. With any more, writing counts alone would change an energy.
 pub fn spacing(energies: [Number]) -> Spacing {
+  spec finest = most_places(energies)
+  claim (result is :any_step) == (energies.size < 2)
+  claim (result is not :uneven) == has_equal_gaps(energies, finest)
+  claim if result is :even(step) {
+    step.places == finest and every position, energy in energies {
+      energy.at(finest) == energies[0].at(finest) + step.at(finest) * position
+    }
+  }
+
   if energies.size < 2 { return :any_step }
 
   places = most_places(energies)
@@ -32,7 +54,18 @@ pub fn spacing(energies: [Number]) -> Spacing {
 }
 
 fn most_places(numbers: [Number]) -> Size {
+  claim every item in numbers { item.places <= result }
+
   var most: Size = 0
-  for each_number in numbers { most = max(most, each_number.places()) }
+  for each_number in numbers { most = max(most, each_number.places) }
   most
+}
+
+// Leaving out energies that were found to be evenly spaced loses none of them.
+pub proof fn even_energies_can_be_rebuilt(energies: [Number], step: Number, position: Size) {
+  require position < energies.size and spacing(energies) == :even(step)
+
+  claim if rebuild(energies[0], step, energies.size) returns rebuilt {
+    rebuilt[position].at(step.places) == energies[position].at(step.places)
+  }
 }

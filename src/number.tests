@@ -3,7 +3,7 @@ pub fn of(text: Str) -> Number { parse(text) else panic("a test's number is malf
 
 fn plain(text: Str) -> Text? {
   number = try parse(text)
-  from_units(number.units(number.places()), number.places()).text
+  from_units(number.units(number.places), number.places).text
 }
 
 test plain {
