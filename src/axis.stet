@@ -23,7 +23,9 @@ pub fn rebuild(offset: Number, step: Number, count: Size) -> List<Number> {
 // Fewer than two energies are evenly spaced whatever the step is.
 pub type Spacing = any_step | even(Number) | uneven
 
-spec fn has_equal_gaps(energies: [Number], places: Int) -> Bool {
+// Every gap between neighbors is exactly the same.
+pub spec fn is_evenly_spaced(energies: [Number]) -> Bool {
+  places = most_places(energies)
   every at in 2..energies.size {
     energies[at].at(places) - energies[at - 1].at(places)
       == energies[1].at(places) - energies[0].at(places)
@@ -34,7 +36,7 @@ spec fn has_equal_gaps(energies: [Number], places: Int) -> Bool {
 pub fn spacing(energies: [Number]) -> Spacing {
   spec finest = most_places(energies)
   claim (result is :any_step) == (energies.size < 2)
-  claim (result is not :uneven) == has_equal_gaps(energies, finest)
+  claim (result is not :uneven) == is_evenly_spaced(energies)
   claim if result is :even(step) {
     step.places == finest and every position, energy in energies {
       energy.at(finest) == energies[0].at(finest) + step.at(finest) * position

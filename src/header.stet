@@ -59,6 +59,9 @@ pub fn Header.new() -> Header {
 
 // Leaves out a checksum, which would be wrong for any file that we write.
 pub fn Header.add(edit self, take entry: Entry) {
+  spec is_kept = not ["CHECKSUM", "CRC32C", "SPECTRUM", "ENDOFDATA"].has((old entry).keyword)
+  claim @entries == if is_kept { old @entries + [old entry] } else { old @entries }
+
   if entry.keyword == "SPECTRUM" {
     @data_start = entry
   } else if entry.keyword == "ENDOFDATA" {
@@ -93,6 +96,9 @@ pub fn Header.need(self, keyword: Str) -> Str {
 
 // Replaces a keyword's value and keeps its unit, or else adds the keyword at the end.
 pub fn Header.set(edit self, keyword: Str, value: Str) {
+  claim @entries.size >= (old @entries).size
+  claim every at, entry in old @entries { entry.keyword == keyword or @entries[at] == entry }
+
   match @entries.find_where(entry => entry.keyword == keyword) {
     some(at) => @entries[at].rest = " {value}"
     none => @entries.push(Entry.standard(keyword, value))

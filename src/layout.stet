@@ -17,8 +17,22 @@ pub type Layout {
   pub readonly changes: List<Change> = [],
 }
 
+spec fn describes_data(keyword: Text) -> Bool {
+  keyword == "NCOLUMNS" or keyword == "DATATYPE" or keyword == "XPERCHAN" or keyword == "OFFSET"
+}
+
 // The energies decide, whatever the header says, since they may have been edited in the CSV.
 pub fn choose(spectrum: Spectrum) -> Layout {
+  claim if succeeds {
+    result.is_y_only == axis.is_evenly_spaced(spectrum.energies())
+  }
+
+  claim if succeeds {
+    every at, entry in spectrum.header.entries {
+      describes_data(entry.keyword) or result.header.entries.get(at) == entry
+    }
+  }
+
   energies = spectrum.energies()
   spacing = axis.spacing(energies)
   var layout = Layout { is_y_only: spacing is not :uneven, header: spectrum.header }

@@ -26,6 +26,9 @@ Options is cli.Cli {
 type Failure = refused(Refusal) | unreadable(io.Error) | unwritable(io.Error) | output_is_input
 
 fn run(direction: Direction, required: Required, options: Options) {
+  // A file that's refused produces no output.
+  claim before io.save_or_print(_, _) { convert.run returned _ }
+
   input = io.reader_or_stdin(options.file?.path()).read_all() catch e { fail Failure.unreadable(e) }
   if options.file?.path() is some(source) and options.out?.path() is some(target) {
     is_same = io.is_same_file(source, target) catch e { fail Failure.unwritable(e) }

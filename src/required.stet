@@ -40,12 +40,34 @@ pub fn Required.parse(list: Str) -> Required {
 }
 
 // Other keywords may come anywhere, and a required one may be repeated, as a long TITLE is.
+pub spec fn Required.is_met_by(self, found: [Text]) -> Bool {
+  (every keyword in @keywords { found.has(keyword) }) and every later in 0..found.size {
+    every earlier in 0..later { @allows_order(found[earlier], found[later]) }
+  }
+}
+
+spec fn Required.allows_order(self, earlier: Text, later: Text) -> Bool {
+  if @keywords.find(earlier) is some(first) and @keywords.find(later) is some(second) {
+    first <= second
+  } else {
+    true
+  }
+}
+
 pub fn Required.check(self, found: [Text]) {
+  claim succeeds == @is_met_by(found)
+
   missing = @keywords.filter(keyword => not found.has(keyword))
   if not missing.is_empty() { fail Refusal.missing_keywords(missing) }
 
   var latest = 0
-  for keyword in found {
+  for at, keyword in found {
+    invariant every earlier in 0..at { (@keywords.find(found[earlier]) else 0) <= latest }
+    invariant latest == 0 or any earlier in 0..at { @keywords.find(found[earlier]) == latest }
+    invariant every later in 0..at {
+      every earlier in 0..later { @allows_order(found[earlier], found[later]) }
+    }
+
     rank = @keywords.find(keyword) else continue
     if rank < latest { fail Refusal.out_of_order(keyword, @keywords[latest]) }
     latest = rank

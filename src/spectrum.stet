@@ -7,8 +7,18 @@ pub data Point { energy: Number, count: Number }
 
 pub type Spectrum { pub readonly header: Header, pub readonly points: List<Point> }
 
+// Each NPOINTS line gives the number of points that there are.
+pub spec fn Spectrum.has_declared_size(self) -> Bool {
+  every entry in @header.entries {
+    if entry.keyword == "NPOINTS" { number.parse(entry.value())?.to_int() == @points.size }
+  }
+}
+
 // Both formats are read through here, so a header that one accepts can be written as the other.
 pub fn Spectrum.new(take header: Header, take points: List<Point>) -> Spectrum {
+  claim if succeeds { result.header == old header and result.points == old points }
+  claim if succeeds { result.has_declared_size() }
+
   if whole_value(header, "NPOINTS", 0) is some(declared) and declared != points.size {
     fail Refusal.wrong_point_count(declared, points.size)
   }
