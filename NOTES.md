@@ -8,6 +8,9 @@
   reported on standard error.
 - **Is "leaving out checksums" about scope, or about the output?** It's taken as both: a checksum is
   neither verified nor carried along, since it would be wrong for the rewritten file.
+- **Should a CSV with no header be converted?** It's refused for its missing keywords, as any file
+  is, and no date, owner or units are made up. With `--required ''` it's converted, and gets just the
+  keywords that its data can't be read without.
 
 ## Rules that must always hold
 1. A round trip never changes, drops or reorders an energy or a count.
@@ -16,4 +19,24 @@
 4. A file is refused if a required keyword is missing or out of order.
 5. A file is refused if its declared point count disagrees with its data.
 6. Optional keywords come through untouched and in order, and checksums don't come through.
-7. A refused file produces no output, and the input is never overwritten.
+7. A refused file produces no output, and `--out` never overwrites the file named as the input.
+
+## Other rules
+- Keywords match in any case, and without a unit such as `-kV`. A user-defined `##NAME` isn't `#NAME`.
+- Only the required keywords' order among themselves counts. Others may come between them.
+- A keyword may be repeated, as a long TITLE is, but not NPOINTS, NCOLUMNS, DATATYPE, XPERCHAN or OFFSET.
+- The point count is checked whenever NPOINTS is there. Rows that are added to a CSV or removed from
+  it need a new NPOINTS.
+- NCOLUMNS must be a whole number of 1 or more. It sets the points on each line that's written, and
+  isn't checked against the lines that are read. It becomes 1 when counts alone turn into pairs.
+- Data is separated by commas or spaces. An empty field is refused, and so is a pair that spans lines.
+- Only blank lines and a checksum (CHECKSUM or CRC32C) may follow ENDOFDATA.
+- A number's exponent must be within ±999. NaN and infinities are refused.
+- Counts, and the energies of pairs, keep their spelling. Rebuilt energies are plain decimals with as
+  many places as the offset or the step has.
+- Fewer than three points are evenly spaced, and so are falling or identical energies with equal gaps.
+- A CSV's `energy,count` row may be left out, and its names need only start with those words.
+- An EMSA/MAS file may end its lines with CR LF, LF or CR, and is written with CR LF. A CSV may use
+  CR LF or LF, and is written with LF. Blank lines, a header line's indent and a byte-order mark are dropped.
+- Header text keeps its bytes, whether it's UTF-8 or an 8-bit encoding.
+- `--out` replaces an existing file.
