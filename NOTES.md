@@ -24,6 +24,9 @@
 ## Other rules
 - Keywords match in any case, and without a unit such as `-kV`. A user-defined `##NAME` isn't `#NAME`.
 - Only the required keywords' order among themselves counts. Others may come between them.
+- In a CSV, the SPECTRUM and ENDOFDATA rows may be left out, even if they're required, and the last
+  of each is the one that's kept. A required one has to be in order both where its row is and at the
+  end of the header, where it will be written.
 - A keyword may be repeated, as a long TITLE is, but not NPOINTS, NCOLUMNS, DATATYPE, XPERCHAN or OFFSET.
 - The point count is checked whenever NPOINTS is there. Rows that are added to a CSV or removed from
   it need a new NPOINTS.

@@ -80,6 +80,14 @@ test "a bad CSV is refused for the same reasons" with scenarios {
   })
 }
 
+test "a CSV's order is checked as its rows have it" with scenarios {
+  with_tool(() => {
+    sheet = "#ENDOFDATA,: a\n#SPECTRUM,: x\n#TITLE,: t\n1,2\n"
+    expect run_command("from-csv --required TITLE,SPECTRUM,ENDOFDATA", input: sheet)
+      == refused("required keywords are out of order: #SPECTRUM must come before #ENDOFDATA")
+  })
+}
+
 test "the user's keywords and order replace the standard ones" with scenarios {
   with_tool(() => {
     short = "#OFFSET: 1\r\n#XPERCHAN: 2\r\n#DATATYPE: Y\r\n#SPECTRUM:\r\n7,\r\n#ENDOFDATA:\r\n"

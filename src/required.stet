@@ -41,7 +41,11 @@ pub fn Required.parse(list: Str) -> Required {
 
 // Other keywords may come anywhere, and a required one may be repeated, as a long TITLE is.
 pub spec fn Required.is_met_by(self, found: [Text]) -> Bool {
-  (every keyword in @keywords { found.has(keyword) }) and every later in 0..found.size {
+  (every keyword in @keywords { found.has(keyword) }) and @is_in_order(found)
+}
+
+pub spec fn Required.is_in_order(self, found: [Text]) -> Bool {
+  every later in 0..found.size {
     every earlier in 0..later { @allows_order(found[earlier], found[later]) }
   }
 }
@@ -59,6 +63,12 @@ pub fn Required.check(self, found: [Text]) {
 
   missing = @keywords.filter(keyword => not found.has(keyword))
   if not missing.is_empty() { fail Refusal.missing_keywords(missing) }
+  @check_order(found)
+}
+
+// Checks the order of those required keywords that were found.
+pub fn Required.check_order(self, found: [Text]) {
+  claim succeeds == @is_in_order(found)
 
   var latest = 0
   for at, keyword in found {

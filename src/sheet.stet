@@ -32,12 +32,14 @@ pub fn read(text: Str, required: Required) -> Spectrum {
   }
 
   var rows = csv.reader(text, ','), header = Header.new(), points = List<Point>()
-  var is_in_header = true
+  var row_keywords = List<Text>(), is_in_header = true
   while next_row(edit rows) {
     cells = without_padding(rows.row)
     if cells.is_empty() { continue }
     if is_in_header and cells[0].starts_with("#") {
-      header.add(read_entry(cells) else fail Refusal.bad_line(rows.line, :not_a_header_row))
+      entry = read_entry(cells) else fail Refusal.bad_line(rows.line, :not_a_header_row)
+      row_keywords.push(entry.keyword)
+      header.add(entry)
       continue
     }
 
@@ -45,7 +47,9 @@ pub fn read(text: Str, required: Required) -> Spectrum {
     is_in_header = false
   }
 
+  // A Header always has SPECTRUM and ENDOFDATA, and has them last, wherever their rows were.
   required.check(header.keywords())
+  required.check_order(row_keywords)
   Spectrum(header, points)
 }
 

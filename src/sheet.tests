@@ -51,3 +51,26 @@ test "the required keywords are checked" {
   expect read("#A,: 1\n#B,: 2", Required.parse("B,A")) fails :out_of_order("B", "A")
   expect read("energy,count\n1,2", Required.standard()) fails :missing_keywords(_)
 }
+
+fn order_verdict(keywords: Str, list: Str) -> Text {
+  required = Required.parse(list)
+  rows = keywords.words().map(keyword => "#{keyword},: x\n").join("")
+  _ = read(rows, required) catch e {
+    return if e is :out_of_order(first, second) { "{first} before {second}" } else { e.message() }
+  }
+
+  "accepted"
+}
+
+test order_verdict {
+  "A SPECTRUM ENDOFDATA", "A,SPECTRUM,ENDOFDATA" => "accepted"
+  "A ENDOFDATA", "A,SPECTRUM,ENDOFDATA"          => "accepted"
+  "A SPECTRUM", "A,SPECTRUM,ENDOFDATA"           => "accepted"
+  "A", "A,SPECTRUM,ENDOFDATA"                    => "accepted"
+  "ENDOFDATA SPECTRUM A", "A"                    => "accepted"
+  "SPECTRUM A", "A,SPECTRUM"                     => "A before SPECTRUM"
+  "ENDOFDATA A", "A,ENDOFDATA"                   => "A before ENDOFDATA"
+  "ENDOFDATA SPECTRUM", "SPECTRUM,ENDOFDATA"     => "SPECTRUM before ENDOFDATA"
+  "SPECTRUM A SPECTRUM", "A,SPECTRUM"            => "A before SPECTRUM"
+  "SPECTRUM A", "SPECTRUM,A"                     => "SPECTRUM before A"
+}
