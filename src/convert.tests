@@ -1,3 +1,5 @@
+import decimal
+import ./number { Spelling }
 import ./refusal { Refusal }
 
 fn to_csv(input: [u8]) -> List<u8> { run(:to_csv, input, Required.parse("")).bytes }
@@ -33,6 +35,61 @@ test "CSV is Y-only just when its gaps are equal, and its points come back" (
   is_even = steps.all(step => step.0 == steps[0].0)
   expect file.contains(if is_even { "#DATATYPE: Y\r\n" } else { "#DATATYPE: XY\r\n" })
   expect to_csv(file).ends_with(rows)
+}
+
+// Returns each energy in millionths, as std's decimal reader finds it, and each count's text.
+fn points_in(sheet: [u8]) -> List<(Int?, Text)> {
+  rows = sheet.utf8_lossy().cut_text("energy,count\n").1 else panic("the CSV has no column names")
+  rows.lines().map(row => (decimal.read(row.cut(',').0, 6), Text(row.cut(',').1 else "")))
+}
+
+// A point is usually one step after the last, so that long even runs come up.
+data Row { is_nudged: Bool?, energy: Spelling, count: i32, count_spelling: Spelling }
+
+test "points come back however they're spelled, and whatever the header said" (
+  first: i32,
+  step: i32,
+  rows: List<Row>,
+  stale: (Spelling, i32)?,
+  was_y_only: Bool,
+) {
+  var sheet = "#NPOINTS,: {rows.size}\n#DATATYPE,: {if was_y_only { "Y" } else { "XY" }}\n"
+  if stale is some((spelling, value)) {
+    sheet.add("#XPERCHAN,: {spelling.of(step)}\n#OFFSET,: {spelling.of(value)}\n")
+  }
+
+  var expected = List<(Int?, Text)>(), energies = List<Int>()
+  for position, row in rows {
+    energy = Int(first) + Int(step) * position + Int(row.is_nudged == true)
+    count = row.count_spelling.of(row.count)
+    sheet.add("{row.energy.of(energy)},{count}\n")
+    energies.push(energy)
+    expected.push((energy, count))
+  }
+
+  file = from_csv(sheet)
+  var gaps = Set<Int>()
+  for at in 1..energies.size { gaps.add(energies[at] - energies[at - 1]) }
+  expect file.contains(if gaps.size <= 1 { "#DATATYPE: Y\r\n" } else { "#DATATYPE: XY\r\n" })
+  expect points_in(to_csv(file)) == expected
+}
+
+test "counts alone get their energies however the offset and the step are spelled" (
+  offset: (Spelling, i32),
+  step: (Spelling, i32),
+  counts: List<u16>,
+) {
+  var file = "#DATATYPE: Y\n#OFFSET: {offset.0.of(offset.1)}\n#XPERCHAN: {step.0.of(step.1)}\n"
+  file.add("#SPECTRUM:\n")
+  var expected = List<(Int?, Text)>()
+  for position, count in counts {
+    file.add("{count},\n")
+    expected.push((Int(offset.1) + Int(step.1) * position, "{count}"))
+  }
+
+  sheet = to_csv(file + "#ENDOFDATA:\n")
+  expect points_in(sheet) == expected
+  expect points_in(to_csv(from_csv(sheet))) == expected
 }
 
 test "optional lines come back byte for byte, in any encoding" (values: List<List<u8>>) {

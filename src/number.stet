@@ -1,7 +1,10 @@
 // Decimal numbers as a spectrum file writes them. Nothing here goes through a float, so no value
 // is ever rounded.
+part proofs/number
+
 import big { Integer, Nat }
 import system
+import ./numeral
 
 // Exact arithmetic spells out every digit, so a few bytes such as 1e999999999 would take gigabytes.
 // This is well past what an instrument's floats can hold.
@@ -14,6 +17,15 @@ pub type Number {
   digits: Integer,
   pub readonly places: Size,
 }
+  // The text that the user sees has the value that the arithmetic uses.
+  claim spells(@text, @digits.value(), @places)
+
+pub spec fn spells(text: [u8], units: Int, places: Int) -> Bool {
+  opaque
+  numeral.is_valid(text)
+    and numeral.places(text) == places
+    and numeral.value_at(text, places) == units
+}
 
 // The number's exact value, counted in units of the given decimal place. So 1.5 is 150 at 2 places.
 pub spec fn Number.at(self, places: Int) -> Int {
@@ -22,6 +34,9 @@ pub spec fn Number.at(self, places: Int) -> Int {
 
 // Reads forms such as 12, -3.50, 20., .5 and 1.2E+003.
 pub fn parse(text: Str) -> Number? {
+  claim (result is not none) == numeral.is_valid(text)
+  claim if result is some(parsed) { parsed.text == text }
+
   (mantissa, after_e) = if text.has('E') { text.cut('E') } else { text.cut('e') }
   exponent = if after_e is some(written) { try written.to_int() } else { 0 }
   if not (-max_exponent <= exponent <= max_exponent) { return none }
@@ -41,8 +56,14 @@ pub fn from_units(take units: Integer, places: Size) -> Number {
   claim result.places == places and result.at(places) == (old units).value()
 
   var text = units.magnitude.decimal().pad_start(places + 1, '0')
+  spec padded = padded_digits(units.value(), places)
+  spec point = padded.size - places
+  prove text == padded by { digits_are_chars(decimal(units.magnitude.value())) }
   if places > 0 { text.insert(text.size - places, ".") }
+  prove text == padded[..point] + if places > 0 { "." + padded[point..] } else { "" }
   if units.negative { text.insert(0, "-") }
+  prove text == plain_decimal(units.value(), places)
+  proof plain_decimal_spells(units.value(), places)
   Number { text, digits: units, places }
 }
 
@@ -52,6 +73,26 @@ pub fn Number.units(self, places: Size) -> Integer {
   claim result.value() == @at(places)
 
   if places == @places { @digits } else { @digits.mul(power_of_ten(places - @places)) }
+}
+
+// So whatever is claimed of a number's value is true of the text that was read or will be written.
+pub proof fn text_has_the_value(number: Number, places: Int) {
+  require places >= number.places
+  claim numeral.is_valid(number.text) and numeral.value_at(number.text, places) == number.at(places)
+
+  big.exponents_add(10, numeral.scale(number.text) + number.places, places - number.places)
+}
+
+pub proof fn text_decides_all(first: Number, second: Number) {
+  claim if first.text == second.text { first == second }
+
+  first.digits.equals_by_value(second.digits)
+}
+
+pub proof fn text_reads_back(number: Number) {
+  claim parse(number.text) == number
+
+  if parse(number.text) is some(parsed) { text_decides_all(parsed, number) }
 }
 
 // Compares values, where == would compare spellings.
@@ -65,6 +106,10 @@ pub fn Number.has_value_of(self, other: Number) -> Bool {
 
 // Returns none if the number has a fraction, or is too large for an Int.
 pub fn Number.to_int(self) -> Int? {
+  claim every whole: Int {
+    (result == whole) == (@at(@places) == whole * big.power(10, @places))
+  }
+
   division =
     @digits.div_rem_truncated(power_of_ten(@places)) else panic("a power of ten is never zero")
   if division.remainder.is_zero() { division.quotient.to_int() } else { none }

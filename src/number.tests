@@ -1,3 +1,5 @@
+import decimal
+
 // Reads a number that a test knows to be well formed.
 pub fn of(text: Str) -> Number { parse(text) else panic("a test's number is malformed") }
 
@@ -69,4 +71,46 @@ test "what is written reads back the same" (units: Int, places: u8) {
   written = from_units(Integer.from_int(units), places)
   expect parse(written.text) == written
   expect written.units(places).to_int() == units
+}
+
+// One of the many ways to write a number.
+pub data Spelling {
+  exponent: Exponent?,
+  is_capital: Bool,
+  has_plus: Bool,
+  zeros_before: Zeros,
+  zeros_after: Zeros,
+  has_bare_point: Bool,
+}
+
+type Exponent = Int where -12 <= it <= 12
+type Zeros = Int where 0 <= it <= 2
+
+// Writes a count of millionths, with none of the code that's being tested.
+pub fn Spelling.of(self, millionths: Int) -> Text {
+  digits = "{"0".repeat(30)}{millionths.abs()}{"0".repeat(30)}"
+  point = digits.size - 36 - (@exponent else 0)
+  whole = "0".repeat(@zeros_before) + digits[..point].trim_start_chars("0")
+  fraction = digits[point..].trim_end_chars("0") + "0".repeat(@zeros_after)
+  plus = if @has_plus { "+" } else { "" }
+
+  var text = Text(if millionths < 0 { "-" } else { plus })
+  text.add(if whole.is_empty() and fraction.is_empty() { "0" } else { whole })
+  if @has_bare_point or not fraction.is_empty() { text.add(".{fraction}") }
+  if @exponent is some(power) {
+    text.add(if @is_capital { "E" } else { "e" })
+    text.add("{if power < 0 { "-" } else { plus }}{power.abs().zero_pad(@zeros_before + 1)}")
+  }
+
+  text
+}
+
+test "every spelling has the value that std's decimal reader finds" (
+  millionths: i32,
+  spelling: Spelling,
+) {
+  text = spelling.of(millionths)
+  expect decimal.read(text, 6) == Int(millionths)
+  expect of(text).has_value_of(from_units(Integer.from_int(millionths), 6))
+  expect decimal.read(plain(text) else "", 6) == Int(millionths)
 }
