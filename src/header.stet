@@ -1,4 +1,7 @@
 // A spectrum's keyword lines, each kept as it was written.
+part proofs/header
+
+import ./header_text { is_carried, is_one_line, is_word, values }
 import ./refusal { Refusal }
 
 // The standard puts the colon in column 14.
@@ -13,6 +16,19 @@ pub type Entry {
   pub readonly label: Text,
   pub readonly rest: Text,
 }
+  // It can be written as one line, which reads back the same.
+  claim is_split_line(@keyword, @label, @rest)
+
+pub spec fn is_split_line(keyword: [u8], label: [u8], rest: [u8]) -> Bool {
+  opaque
+  line = label + ":" + rest
+  header_text.is_valid(line)
+    and header_text.keyword(line) == keyword
+    and header_text.label(line) == label
+    and header_text.rest(line) == rest
+}
+
+pub spec fn Entry.bytes(self) -> [u8] { @label + ":" + @rest }
 
 // Returns the keyword in a name such as "BeamKV -kV", which has lost its first #.
 pub fn keyword_of(name: Str) -> Text {
@@ -21,17 +37,35 @@ pub fn keyword_of(name: Str) -> Text {
 
 // Returns none unless the text is one line of the form "#KEYWORD : value".
 pub fn Entry.parse(line: Str) -> Entry? {
+  claim (result is not none) == header_text.is_valid(line)
+  claim if result is some(entry) {
+    entry.keyword == header_text.keyword(line) and (entry.bytes() == line or not line.has(':'))
+  }
+
   if line.has('\n') or line.has('\r') { return none }
   (label, rest) = line.cut(':')
   keyword = keyword_of(try label.strip_prefix("#"))
+  prove keyword == header_text.keyword(line)
   if keyword.is_empty() { return none }
 
   // The lines around the data have no value to speak of, so some programs leave out the colon.
   if rest is none and keyword != "SPECTRUM" and keyword != "ENDOFDATA" { return none }
+  proof label_decides_keyword(line, rest else "")
   Entry { keyword, label, rest: rest else "" }
 }
 
+pub spec fn is_plain(keyword: [u8]) -> Bool {
+  keyword.size > 0 and every byte in keyword { 'A' <= byte <= 'Z' }
+}
+
 fn Entry.standard(keyword: Str, value: Str) -> Entry {
+  proved require is_plain(keyword), is_one_line(value)
+
+  proof padded_keyword_splits(
+    keyword,
+    label_width - ("#" + keyword.bytes).char_count(),
+    " " + value.bytes,
+  )
   Entry { keyword, label: "#{keyword}".pad_end(label_width), rest: " {value}" }
 }
 
@@ -48,6 +82,12 @@ pub type Header {
   pub readonly data_start: Entry,
   pub readonly data_end: Entry,
 }
+  // So no checksum can be written.
+  claim every entry in @entries { is_carried(entry.keyword) }
+  claim @data_start.keyword == "SPECTRUM" and @data_end.keyword == "ENDOFDATA"
+
+// The lines that come before SPECTRUM.
+pub spec fn Header.lines(self) -> [[u8]] { @entries.map(entry => entry.bytes()) }
 
 pub fn Header.new() -> Header {
   Header {
@@ -73,6 +113,8 @@ pub fn Header.add(edit self, take entry: Entry) {
 
 // Returns the keywords in the order in which an EMSA/MAS file has them.
 pub fn Header.keywords(self) -> List<Text> {
+  claim result == header_text.keywords(@lines())
+
   var keywords = @entries.map(entry => entry.keyword)
   keywords.push(@data_start.keyword)
   keywords.push(@data_end.keyword)
@@ -81,6 +123,10 @@ pub fn Header.keywords(self) -> List<Text> {
 
 // This is for keywords that say how to read the data, so it refuses to choose between two values.
 pub fn Header.get(self, keyword: Str) -> Str? {
+  claim fails == (values(@lines(), keyword).size > 1)
+  claim if succeeds { result == values(@lines(), keyword).first() }
+
+  proof values_of_entries(@entries, keyword)
   if @entries.count(entry => entry.keyword == keyword) > 1 {
     fail Refusal.repeated_keyword(keyword)
   }
@@ -96,11 +142,20 @@ pub fn Header.need(self, keyword: Str) -> Str {
 
 // Replaces a keyword's value and keeps its unit, or else adds the keyword at the end.
 pub fn Header.set(edit self, keyword: Str, value: Str) {
+  proved require is_plain(keyword), is_carried(keyword), is_word(value)
+  claim header_text.sets_only((old self).lines(), @lines(), keyword, value)
   claim @entries.size >= (old @entries).size
   claim every at, entry in old @entries { entry.keyword == keyword or @entries[at] == entry }
 
   match @entries.find_where(entry => entry.keyword == keyword) {
-    some(at) => @entries[at].rest = " {value}"
-    none => @entries.push(Entry.standard(keyword, value))
+    some(at) => {
+      proof label_decides_keyword(@entries[at].bytes(), " " + value.bytes)
+      @entries[at].rest = " {value}"
+      proof replacing_an_entry(old @entries, at, @entries[at], value)
+    }
+    none => {
+      @entries.push(Entry.standard(keyword, value))
+      proof adding_an_entry(old @entries, @entries[@entries.size - 1], value)
+    }
   }
 }

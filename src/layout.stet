@@ -1,7 +1,9 @@
 // Chooses how a spectrum's data is written, and makes its header say so.
 import ./axis
-import ./header { Header }
+import ./header { Header, is_plain }
+import ./header_text { is_carried, is_word }
 import ./number { Number }
+import ./numeral
 import ./spectrum { Spectrum, points_per_line }
 
 // A header value that had to be replaced, which the user is told about.
@@ -66,8 +68,11 @@ fn Layout.has_datatype(self, name: Str) -> Bool {
 
 // Leaves the line alone if its value is already right, however that's spelled.
 fn Layout.set_number(edit self, keyword: Str, wanted: Number?, placeholder: Str) {
+  proved require is_plain(keyword), is_carried(keyword), is_word(placeholder)
+
   current = if @header.get(keyword) is some(value) { number.parse(value) } else { none }
   if wanted is some(right) {
+    proof numeral.is_one_word(right.text)
     if not (current is some(found) and found.has_value_of(right)) { @set(keyword, right.text) }
   } else if current is none {
     @set(keyword, placeholder)
@@ -75,6 +80,8 @@ fn Layout.set_number(edit self, keyword: Str, wanted: Number?, placeholder: Str)
 }
 
 fn Layout.set(edit self, keyword: Str, value: Str) {
+  proved require is_plain(keyword), is_carried(keyword), is_word(value)
+
   if @header.get(keyword) is some(was) { @changes.push(Change { keyword, was, now: value }) }
   @header.set(keyword, value)
 }

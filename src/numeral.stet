@@ -38,3 +38,15 @@ pub spec fn exponent(text: [u8]) -> Int? {
 }
 
 pub spec fn exponent_start(text: [u8]) -> Int { min(text.find_or_end('e'), text.find_or_end('E')) }
+
+// So a numeral can't be mistaken for a separator, a line break or a header line.
+pub proof fn is_one_word(text: [u8]) {
+  require is_valid(text)
+  claim text.size > 0 and every byte in text { is_digit(byte) or "+-.eE".bytes.has(byte) }
+
+  prove every byte in unsigned(text).cut('.').0 { is_digit(byte) }
+  prove every byte in fraction(text) { is_digit(byte) }
+  prove every byte in unsigned(text) { is_digit(byte) or byte == '.' }
+  prove every byte in text[..exponent_start(text)] { is_digit(byte) or "+-.".bytes.has(byte) }
+  prove every byte in text[exponent_start(text)..] { is_digit(byte) or "+-eE".bytes.has(byte) }
+}

@@ -1,0 +1,57 @@
+// What header lines mean, in either format. Only claims use this, to judge the code.
+
+pub spec fn is_valid(line: [u8]) -> Bool {
+  is_one_line(line)
+    and line.starts_with("#")
+    and keyword(line).size > 0
+    and (line.has(':') or is_marker(keyword(line)))
+}
+
+pub spec fn is_one_line(text: [u8]) -> Bool {
+  every byte in text { byte != '\n' and byte != '\r' }
+}
+
+// Has no space, line break or other control character.
+pub spec fn is_word(text: [u8]) -> Bool {
+  every byte in text { byte > ' ' }
+}
+
+pub spec fn label(line: [u8]) -> [u8] { line.cut(':').0 }
+
+pub spec fn rest(line: [u8]) -> [u8] { line.cut(':').1 else "" }
+
+// The keyword follows the #, and stops at a space, a unit or the colon.
+pub spec fn keyword(line: [u8]) -> [u8] {
+  opaque
+  name = label(line).strip_prefix("#") else ""
+  end = name.find_where(byte => byte == ' ' or byte == '\t' or byte == '-') else name.size
+  name[..end].map(byte => byte.upper_ascii())
+}
+
+// The lines just before and just after the data.
+pub spec fn is_marker(name: [u8]) -> Bool { name == "SPECTRUM" or name == "ENDOFDATA" }
+
+// Every keyword but a marker or a checksum is carried along in its place.
+pub spec fn is_carried(name: [u8]) -> Bool {
+  not (is_marker(name) or name == "CHECKSUM" or name == "CRC32C")
+}
+
+pub spec fn carried(lines: [[u8]]) -> [[u8]] { lines.filter(line => is_carried(keyword(line))) }
+
+// The value on each line that has this keyword.
+pub spec fn values(lines: [[u8]], name: [u8]) -> [[u8]] {
+  lines.filter(line => keyword(line) == name).map(line => rest(line).trim())
+}
+
+// The keywords of a file that has these lines before its SPECTRUM line.
+pub spec fn keywords(lines: [[u8]]) -> [[u8]] {
+  lines.map(line => keyword(line)) + ["SPECTRUM", "ENDOFDATA"]
+}
+
+// The keyword now has this value, unless it had several, and every other has the values that it
+// had.
+pub spec fn sets_only(before: [[u8]], after: [[u8]], name: [u8], value: [u8]) -> Bool {
+  (values(before, name).size > 1 or values(after, name) == [value]) and every other: Text {
+    other == name or values(after, other) == values(before, other)
+  }
+}

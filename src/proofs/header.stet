@@ -1,0 +1,104 @@
+part of header
+
+proof fn label_decides_keyword(line: [u8], rest: [u8]) {
+  require header_text.is_valid(line), is_one_line(rest)
+  claim is_split_line(header_text.keyword(line), header_text.label(line), rest)
+
+  label = header_text.label(line)
+  prove (label + ":" + rest).find_or_end(':') == label.size
+  prove header_text.label(label + ":" + rest) == label
+}
+
+proof fn padded_keyword_splits(keyword: [u8], padding: Int, rest: [u8]) {
+  require is_plain(keyword), is_one_line(rest)
+  claim is_split_line(keyword, "#" + keyword + repeated_byte(' ', padding), rest)
+
+  name = keyword + repeated_byte(' ', padding)
+  line = "#" + name + ":" + rest
+  prove line.find_or_end(':') == name.size + 1
+  prove header_text.label(line) == "#" + name
+  prove (name.find_where(byte => byte == ' ' or byte == '\t' or byte == '-') else name.size)
+    == keyword.size
+  prove header_text.keyword(line) == keyword
+}
+
+proof fn values_of_entries(entries: [Entry], keyword: [u8]) {
+  spec found = values(entries.map(entry => entry.bytes()), keyword)
+  claim found.size == entries.count(entry => entry.keyword == keyword)
+  claim if entries.find_where(entry => entry.keyword == keyword) is some(at) {
+    found.size > 0 and found[0] == entries[at].rest.trim()
+  } else {
+    found.size == 0
+  }
+}
+
+proof fn word_is_trimmed(word: [u8]) {
+  require is_word(word)
+  claim (" " + word).trim() == word
+}
+
+proof fn adding_a_line(lines: [[u8]], line: [u8], name: [u8]) {
+  claim values(lines + [line], name)
+    == values(lines, name)
+      + if header_text.keyword(line) == name { [header_text.rest(line).trim()] } else { [] }
+}
+
+proof fn replacing_a_line(lines: [[u8]], at: Int, line: [u8], name: [u8]) {
+  require 0 <= at < lines.size, header_text.keyword(line) == header_text.keyword(lines[at])
+
+  spec after = values(lines.with_item_at(at, line), name)
+  claim if header_text.keyword(line) != name { after == values(lines, name) }
+  claim if header_text.keyword(line) == name and values(lines, name).size <= 1 {
+    after == [header_text.rest(line).trim()]
+  }
+
+  prove lines == lines[..at] + [lines[at]] + lines[at + 1..]
+  prove lines.with_item_at(at, line) == lines[..at] + [line] + lines[at + 1..]
+  adding_a_line(lines[..at], line, name)
+  adding_a_line(lines[..at], lines[at], name)
+  values_join(lines[..at] + [line], lines[at + 1..], name)
+  values_join(lines[..at] + [lines[at]], lines[at + 1..], name)
+}
+
+proof fn values_join(first: [[u8]], second: [[u8]], name: [u8]) {
+  claim values(first + second, name) == values(first, name) + values(second, name)
+}
+
+proof fn replacing_an_entry(entries: [Entry], at: Int, entry: Entry, value: [u8]) {
+  require 0 <= at < entries.size, entries[at].keyword == entry.keyword
+  require is_word(value), entry.rest == " " + value
+
+  spec before = entries.map(each => each.bytes())
+  spec after = entries.with_item_at(at, entry).map(each => each.bytes())
+  claim header_text.sets_only(before, after, entry.keyword, value)
+
+  word_is_trimmed(value)
+  prove after == before.with_item_at(at, entry.bytes())
+  prove header_text.keyword(entry.bytes()) == entry.keyword
+  replacing_a_line(before, at, entry.bytes(), entry.keyword)
+  prove every other: Text {
+    other == entry.keyword or values(after, other) == values(before, other)
+  } by {
+    replacing_a_line(before, at, entry.bytes(), other)
+  }
+}
+
+proof fn adding_an_entry(entries: [Entry], entry: Entry, value: [u8]) {
+  require every each in entries { each.keyword != entry.keyword }
+  require is_word(value), entry.rest == " " + value
+
+  spec before = entries.map(each => each.bytes())
+  spec after = (entries + [entry]).map(each => each.bytes())
+  claim header_text.sets_only(before, after, entry.keyword, value)
+
+  word_is_trimmed(value)
+  values_of_entries(entries, entry.keyword)
+  prove after == before + [entry.bytes()]
+  prove header_text.keyword(entry.bytes()) == entry.keyword
+  adding_a_line(before, entry.bytes(), entry.keyword)
+  prove every other: Text {
+    other == entry.keyword or values(after, other) == values(before, other)
+  } by {
+    adding_a_line(before, entry.bytes(), other)
+  }
+}
