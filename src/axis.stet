@@ -1,5 +1,6 @@
 // The energy axis: rebuilding it from an offset and a step, and finding the step again.
 import ./number { Number }
+import ./numeral
 
 // Returns the energies of `count` points that have counts alone.
 pub fn rebuild(offset: Number, step: Number, count: Size) -> List<Number> {
@@ -70,4 +71,22 @@ pub proof fn even_energies_can_be_rebuilt(energies: [Number], step: Number, posi
   claim if rebuild(energies[0], step, energies.size) returns rebuilt {
     rebuilt[position].at(step.places) == energies[position].at(step.places)
   }
+}
+
+// The energy formula holds of the numbers as they're written.
+pub proof fn formula_holds_of_text(
+  energy: Number,
+  offset: Number,
+  step: Number,
+  position: Int,
+  place: Int,
+) {
+  require place >= energy.places, place >= offset.places, place >= step.places
+  require energy.at(place) == offset.at(place) + step.at(place) * position
+  claim numeral.is_on_axis(energy.text, offset.text, step.text, position)
+
+  number.text_has_the_value(energy, place)
+  number.text_has_the_value(offset, place)
+  number.text_has_the_value(step, place)
+  numeral.on_axis_at(energy.text, offset.text, step.text, position, place)
 }

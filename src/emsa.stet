@@ -8,9 +8,7 @@ import ./required { Required }
 import ./spectrum { Point, Spectrum, points_per_line, read_number }
 
 pub fn read(text: Str, required: Required) -> Spectrum {
-  claim if succeeds {
-    required.is_met_by(result.header.keywords()) and result.has_declared_size()
-  }
+  claim if succeeds { required.is_met_by(result.header.keywords()) }
 
   // Old Macs ended lines with a lone CR, and DOS ended files with Ctrl-Z.
   unified = text.trim_suffix("\u{1a}").replace("\r\n", "\n").replace("\r", "\n")

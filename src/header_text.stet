@@ -1,4 +1,5 @@
 // What header lines mean, in either format. Only claims use this, to judge the code.
+import ./numeral
 
 pub spec fn is_valid(line: [u8]) -> Bool {
   is_one_line(line)
@@ -54,4 +55,19 @@ pub spec fn sets_only(before: [[u8]], after: [[u8]], name: [u8], value: [u8]) ->
   (values(before, name).size > 1 or values(after, name) == [value]) and every other: Text {
     other == name or values(after, other) == values(before, other)
   }
+}
+
+// Each NPOINTS line gives the number of points that there are.
+pub spec fn declares_size(lines: [[u8]], points: Int) -> Bool {
+  every value in values(lines, "NPOINTS") { numeral.whole(value) == points }
+}
+
+// No keyword that says how to read the data is repeated, and a line has room for a point.
+pub spec fn is_usable(lines: [[u8]]) -> Bool {
+  values(lines, "NPOINTS").size <= 1
+    and values(lines, "NCOLUMNS").size <= 1
+    and values(lines, "DATATYPE").size <= 1
+    and values(lines, "XPERCHAN").size <= 1
+    and values(lines, "OFFSET").size <= 1
+    and every value in values(lines, "NCOLUMNS") { (numeral.whole(value) else 0) >= 1 }
 }

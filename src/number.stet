@@ -99,16 +99,17 @@ pub proof fn text_reads_back(number: Number) {
 pub fn Number.has_value_of(self, other: Number) -> Bool {
   spec finest = max(@places, other.places)
   claim result == (@at(finest) == other.at(finest))
+  claim result == numeral.same_value(@text, other.text)
 
   places = max(@places, other.places)
+  proof text_has_the_value(self, places)
+  proof text_has_the_value(other, places)
   @units(places).compare(other.units(places)) == 0
 }
 
 // Returns none if the number has a fraction, or is too large for an Int.
 pub fn Number.to_int(self) -> Int? {
-  claim every whole: Int {
-    (result == whole) == (@at(@places) == whole * big.power(10, @places))
-  }
+  claim result == numeral.whole(@text)
 
   division =
     @digits.div_rem_truncated(power_of_ten(@places)) else panic("a power of ten is never zero")

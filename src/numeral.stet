@@ -50,3 +50,81 @@ pub proof fn is_one_word(text: [u8]) {
   prove every byte in text[..exponent_start(text)] { is_digit(byte) or "+-.".bytes.has(byte) }
   prove every byte in text[exponent_start(text)..] { is_digit(byte) or "+-eE".bytes.has(byte) }
 }
+
+// Numerals with different places are compared at the finest of them.
+pub spec fn same_value(first: [u8], second: [u8]) -> Bool {
+  opaque
+  place = max(places(first), places(second))
+  value_at(first, place) == value_at(second, place)
+}
+
+// The energy is exactly the offset plus the step times the position.
+pub spec fn is_on_axis(energy: [u8], offset: [u8], step: [u8], position: Int) -> Bool {
+  opaque
+  place = max(places(energy), max(places(offset), places(step)))
+  value_at(energy, place) == value_at(offset, place) + value_at(step, place) * position
+}
+
+// Returns none unless the text is a numeral for a whole number that fits in 64 bits.
+pub spec fn whole(text: [u8]) -> Int? {
+  opaque
+  units = value_at(text, places(text))
+  one = big.power(10, places(text))
+  if is_valid(text) and units % one == 0 and -(1 << 63) <= units / one < 1 << 63 {
+    units / one
+  } else {
+    none
+  }
+}
+
+proof fn finer_place(text: [u8], coarse: Int, fine: Int) {
+  require places(text) <= coarse <= fine
+  claim value_at(text, fine) == value_at(text, coarse) * big.power(10, fine - coarse)
+
+  big.exponents_add(10, scale(text) + coarse, fine - coarse)
+}
+
+pub proof fn same_value_at(first: [u8], second: [u8], place: Int) {
+  require place >= places(first), place >= places(second)
+  claim same_value(first, second) == (value_at(first, place) == value_at(second, place))
+
+  finer_place(first, max(places(first), places(second)), place)
+  finer_place(second, max(places(first), places(second)), place)
+}
+
+pub proof fn on_axis_at(energy: [u8], offset: [u8], step: [u8], position: Int, place: Int) {
+  require place >= places(energy), place >= places(offset), place >= places(step)
+  claim is_on_axis(energy, offset, step, position)
+    == (value_at(energy, place) == value_at(offset, place) + value_at(step, place) * position)
+
+  coarse = max(places(energy), max(places(offset), places(step)))
+  finer_place(energy, coarse, place)
+  finer_place(offset, coarse, place)
+  finer_place(step, coarse, place)
+  scaling_keeps_sums(
+    value_at(energy, coarse),
+    value_at(offset, coarse),
+    value_at(step, coarse),
+    position,
+    big.power(10, place - coarse),
+  )
+}
+
+proof fn scaling_keeps_sums(total: Int, start: Int, step: Int, count: Int, factor: Int) {
+  require factor > 0
+  claim (total == start + step * count)
+    == (total * factor == start * factor + step * factor * count)
+}
+
+// The offset and the step may be spelled in any way.
+pub proof fn respelled_axis(energy: [u8], axis: ([u8], [u8]), other: ([u8], [u8]), position: Int) {
+  require is_on_axis(energy, axis.0, axis.1, position)
+  require same_value(other.0, axis.0), position == 0 or same_value(other.1, axis.1)
+  claim is_on_axis(energy, other.0, other.1, position)
+
+  place = places(energy) + places(axis.0) + places(axis.1) + places(other.0) + places(other.1)
+  on_axis_at(energy, axis.0, axis.1, position, place)
+  on_axis_at(energy, other.0, other.1, position, place)
+  same_value_at(other.0, axis.0, place)
+  same_value_at(other.1, axis.1, place)
+}

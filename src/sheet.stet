@@ -27,9 +27,7 @@ pub fn write(spectrum: Spectrum) -> Text {
 fn write_entry(edit out: csv.Writer, entry: Entry) { out.write_row([entry.label, ":{entry.rest}"]) }
 
 pub fn read(text: Str, required: Required) -> Spectrum {
-  claim if succeeds {
-    required.is_met_by(result.header.keywords()) and result.has_declared_size()
-  }
+  claim if succeeds { required.is_met_by(result.header.keywords()) }
 
   var rows = csv.reader(text, ','), header = Header.new(), points = List<Point>()
   var row_keywords = List<Text>(), is_in_header = true

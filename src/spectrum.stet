@@ -1,23 +1,20 @@
 // A spectrum, whichever format it came from.
 import ./header { Header }
+import ./header_text { declares_size, is_usable, values }
 import ./number { Number }
+import ./numeral
 import ./refusal { Refusal }
 
 pub data Point { energy: Number, count: Number }
 
 pub type Spectrum { pub readonly header: Header, pub readonly points: List<Point> }
-
-// Each NPOINTS line gives the number of points that there are.
-pub spec fn Spectrum.has_declared_size(self) -> Bool {
-  every entry in @header.entries {
-    if entry.keyword == "NPOINTS" { number.parse(entry.value())?.to_int() == @points.size }
-  }
-}
+  claim declares_size(@header.lines(), @points.size) and is_usable(@header.lines())
 
 // Both formats are read through here, so a header that one accepts can be written as the other.
 pub fn Spectrum.new(take header: Header, take points: List<Point>) -> Spectrum {
   claim if succeeds { result.header == old header and result.points == old points }
-  claim if succeeds { result.has_declared_size() }
+  claim succeeds
+    == (declares_size((old header).lines(), (old points).size) and is_usable((old header).lines()))
 
   if whole_value(header, "NPOINTS", 0) is some(declared) and declared != points.size {
     fail Refusal.wrong_point_count(declared, points.size)
@@ -34,6 +31,13 @@ pub fn points_per_line(header: Header) -> Int { whole_value(header, "NCOLUMNS", 
 
 // Returns none if the header doesn't have the keyword.
 fn whole_value(header: Header, keyword: Str, least: Int) -> Int? {
+  spec found = values(header.lines(), keyword)
+  claim succeeds
+    == (found.size == 0 or found.size == 1 and (numeral.whole(found[0]) else least - 1) >= least)
+  claim if succeeds {
+    result == if found.size == 0 { none } else { numeral.whole(found[0]) }
+  }
+
   value = try header.get(keyword)
   if number.parse(value)?.to_int() is some(whole) and whole >= least { return whole }
   fail Refusal.bad_value(keyword, value, "a whole number of {least} or more")
