@@ -71,3 +71,12 @@ pub spec fn is_usable(lines: [[u8]]) -> Bool {
     and values(lines, "OFFSET").size <= 1
     and every value in values(lines, "NCOLUMNS") { (numeral.whole(value) else 0) >= 1 }
 }
+
+pub spec fn has_datatype(lines: [[u8]], name: [u8]) -> Bool {
+  values(lines, "DATATYPE") is [value] and value.equals_no_case_ascii(name)
+}
+
+// Returns none unless just one line has the keyword, and its value is a numeral.
+pub spec fn numeral_for(lines: [[u8]], name: [u8]) -> [u8]? {
+  if values(lines, name) is [value] and numeral.is_valid(value) { value } else { none }
+}

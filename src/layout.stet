@@ -1,10 +1,12 @@
 // Chooses how a spectrum's data is written, and makes its header say so.
+part proofs/layout
+
 import ./axis
 import ./header { Header, is_plain }
-import ./header_text { is_carried, is_word }
+import ./header_text { declares_size, is_carried, is_usable, is_word, numeral_for, values }
 import ./number { Number }
 import ./numeral
-import ./spectrum { Spectrum, points_per_line }
+import ./spectrum { Point, Spectrum, are_on_axis, points_per_line }
 
 // A header value that had to be replaced, which the user is told about.
 pub data Change { keyword: Text, was: Text, now: Text }
@@ -19,21 +21,38 @@ pub type Layout {
   pub readonly changes: List<Change> = [],
 }
 
-spec fn describes_data(keyword: Text) -> Bool {
+spec fn describes_data(keyword: [u8]) -> Bool {
   keyword == "NCOLUMNS" or keyword == "DATATYPE" or keyword == "XPERCHAN" or keyword == "OFFSET"
+}
+
+// Every line keeps its place, and only one that describes the data may change, or be added if it's
+// missing.
+pub spec fn corrects_only(before: Header, after: Header) -> Bool {
+  after.data_start == before.data_start
+    and after.data_end == before.data_end
+    and after.entries.size >= before.entries.size
+    and (every at, entry in before.entries {
+      after.entries[at].keyword == entry.keyword
+        and (describes_data(entry.keyword) or after.entries[at] == entry)
+    })
+    and every at in before.entries.size..after.entries.size {
+      describes_data(after.entries[at].keyword)
+        and every entry in before.entries { entry.keyword != after.entries[at].keyword }
+    }
 }
 
 // The energies decide, whatever the header says, since they may have been edited in the CSV.
 pub fn choose(spectrum: Spectrum) -> Layout {
-  claim if succeeds {
-    result.is_y_only == axis.is_evenly_spaced(spectrum.energies())
-  }
+  claim succeeds and result.is_y_only == axis.is_evenly_spaced(spectrum.energies())
+  claim succeeds and corrects_only(spectrum.header, result.header)
+  claim succeeds
+    and is_usable(result.header.lines())
+    and declares_size(result.header.lines(), spectrum.points.size)
+  claim succeeds
+    and header_text.has_datatype(result.header.lines(), if result.is_y_only { "Y" } else { "XY" })
 
-  claim if succeeds {
-    every at, entry in spectrum.header.entries {
-      describes_data(entry.keyword) or result.header.entries.get(at) == entry
-    }
-  }
+  // Whoever reads counts alone with this header gets back every energy.
+  claim if succeeds and result.is_y_only { are_on_axis(spectrum.points, result.header.lines()) }
 
   energies = spectrum.energies()
   spacing = axis.spacing(energies)
@@ -44,10 +63,23 @@ pub fn choose(spectrum: Spectrum) -> Layout {
     :any_step => layout.describe_counts(energies.first(), none)
   }
 
+  prove if layout.is_y_only { are_on_axis(spectrum.points, layout.header.lines()) } by {
+    first_energy_and_step_suffice(
+      spectrum.points,
+      if spacing is :even(step) { step } else { none },
+      layout.header.lines(),
+    )
+  }
+
   layout
 }
 
 fn Layout.describe_pairs(edit self) {
+  proved require is_usable(@header.lines())
+  claim never fails
+  claim is_correction_of(@header, old @header) and @is_y_only == old @is_y_only
+  claim header_text.has_datatype(@header.lines(), "XY")
+
   if @has_datatype("XY") { return }
 
   // The format allows fewer pairs on a line than counts.
@@ -57,31 +89,54 @@ fn Layout.describe_pairs(edit self) {
 
 // The step or the offset is none if there are too few points for it to matter.
 fn Layout.describe_counts(edit self, offset: Number?, step: Number?) {
+  proved require is_usable(@header.lines())
+  claim never fails
+  claim is_correction_of(@header, old @header) and @is_y_only == old @is_y_only
+  claim header_text.has_datatype(@header.lines(), "Y")
+  claim gives(@header.lines(), "XPERCHAN", step) and gives(@header.lines(), "OFFSET", offset)
+
   if not @has_datatype("Y") { @set("DATATYPE", "Y") }
   @set_number("XPERCHAN", step, "1")
   @set_number("OFFSET", offset, "0")
 }
 
 fn Layout.has_datatype(self, name: Str) -> Bool {
+  claim if is_usable(@header.lines()) {
+    succeeds and result == header_text.has_datatype(@header.lines(), name)
+  }
+
   @header.get("DATATYPE") is some(value) and value.equals_no_case_ascii(name)
 }
 
 // Leaves the line alone if its value is already right, however that's spelled.
 fn Layout.set_number(edit self, keyword: Str, wanted: Number?, placeholder: Str) {
-  proved require is_plain(keyword), is_carried(keyword), is_word(placeholder)
+  proved require keyword == "XPERCHAN" or keyword == "OFFSET", numeral.is_valid(placeholder)
+  proved require is_usable(@header.lines())
+  claim never fails
+  claim is_correction_of(@header, old @header) and @is_y_only == old @is_y_only
+  claim gives(@header.lines(), keyword, wanted)
+  claim every other: Text {
+    other == keyword or values(@header.lines(), other) == values((old @header).lines(), other)
+  }
 
   current = if @header.get(keyword) is some(value) { number.parse(value) } else { none }
   if wanted is some(right) {
     proof numeral.is_one_word(right.text)
     if not (current is some(found) and found.has_value_of(right)) { @set(keyword, right.text) }
   } else if current is none {
+    proof numeral.is_one_word(placeholder)
     @set(keyword, placeholder)
   }
 }
 
 fn Layout.set(edit self, keyword: Str, value: Str) {
-  proved require is_plain(keyword), is_carried(keyword), is_word(value)
+  proved require describes_data(keyword), is_word(value), is_usable(@header.lines())
+  proved require keyword != "NCOLUMNS" or value == "1"
+  claim never fails
+  claim is_correction_of(@header, old @header) and @is_y_only == old @is_y_only
+  claim header_text.sets_only((old @header).lines(), @header.lines(), keyword, value)
 
+  proof small_numerals()
   if @header.get(keyword) is some(was) { @changes.push(Change { keyword, was, now: value }) }
   @header.set(keyword, value)
 }

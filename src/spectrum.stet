@@ -1,6 +1,6 @@
 // A spectrum, whichever format it came from.
 import ./header { Header }
-import ./header_text { declares_size, is_usable, values }
+import ./header_text { declares_size, is_usable, numeral_for, values }
 import ./number { Number }
 import ./numeral
 import ./refusal { Refusal }
@@ -9,6 +9,15 @@ pub data Point { energy: Number, count: Number }
 
 pub type Spectrum { pub readonly header: Header, pub readonly points: List<Point> }
   claim declares_size(@header.lines(), @points.size) and is_usable(@header.lines())
+
+// This header's OFFSET and XPERCHAN give each point the energy that it has.
+pub spec fn are_on_axis(points: [Point], lines: [[u8]]) -> Bool {
+  numeral_for(lines, "OFFSET") is some(offset)
+    and numeral_for(lines, "XPERCHAN") is some(step)
+    and every position, point in points {
+      numeral.is_on_axis(point.energy.text, offset, step, position)
+    }
+}
 
 // Both formats are read through here, so a header that one accepts can be written as the other.
 pub fn Spectrum.new(take header: Header, take points: List<Point>) -> Spectrum {
@@ -27,7 +36,11 @@ pub fn Spectrum.new(take header: Header, take points: List<Point>) -> Spectrum {
 
 pub fn Spectrum.energies(self) -> List<Number> { @points.map(point => point.energy) }
 
-pub fn points_per_line(header: Header) -> Int { whole_value(header, "NCOLUMNS", 1) else 1 }
+pub fn points_per_line(header: Header) -> Int {
+  claim if is_usable(header.lines()) { succeeds and result >= 1 }
+
+  whole_value(header, "NCOLUMNS", 1) else 1
+}
 
 // Returns none if the header doesn't have the keyword.
 fn whole_value(header: Header, keyword: Str, least: Int) -> Int? {

@@ -1,0 +1,47 @@
+part of layout
+
+// What each step of choosing a layout preserves.
+spec fn is_correction_of(after: Header, before: Header) -> Bool {
+  corrects_only(before, after)
+    and is_usable(after.lines())
+    and values(after.lines(), "NPOINTS") == values(before.lines(), "NPOINTS")
+}
+
+// The keyword's value is a numeral, and has the wanted value if there is one.
+spec fn gives(lines: [[u8]], keyword: [u8], wanted: Number?) -> Bool {
+  numeral_for(lines, keyword) is some(found)
+    and if wanted is some(right) { numeral.same_value(found, right.text) }
+}
+
+proof fn first_energy_and_step_suffice(points: [Point], step: Number?, lines: [[u8]]) {
+  require gives(lines, "OFFSET", points.first()?.energy), gives(lines, "XPERCHAN", step)
+  require if step is some(gap) {
+    every position, point in points {
+      point.energy.places <= gap.places
+        and point.energy.at(gap.places)
+          == points[0].energy.at(gap.places) + gap.at(gap.places) * position
+    }
+  } else {
+    points.size < 2
+  }
+
+  claim are_on_axis(points, lines)
+
+  offset = numeral_for(lines, "OFFSET") else ""
+  written_step = numeral_for(lines, "XPERCHAN") else ""
+  prove every position in 0..points.size {
+    numeral.is_on_axis(points[position].energy.text, offset, written_step, position)
+  } by {
+    energy = points[position].energy
+    first = points[0].energy
+    gap = step else first
+    axis.formula_holds_of_text(energy, first, gap, position, gap.places)
+    numeral.respelled_axis(energy.text, (first.text, gap.text), (offset, written_step), position)
+  }
+}
+
+proof fn small_numerals() {
+  claim numeral.is_valid("0") and numeral.is_valid("1") and numeral.whole("1") == 1
+
+  prove numeral.digits("1") == "1" and numeral.scale("1") == 0
+}
