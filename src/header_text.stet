@@ -12,6 +12,11 @@ pub spec fn is_one_line(text: [u8]) -> Bool {
   every byte in text { byte != '\n' and byte != '\r' }
 }
 
+pub spec fn is_blank(text: [u8]) -> Bool {
+  opaque
+  every char in utf8_chars(text) { is_blank_char(char) }
+}
+
 // Has no space, line break or other control character.
 pub spec fn is_word(text: [u8]) -> Bool {
   every byte in text { byte > ' ' }

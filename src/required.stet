@@ -40,17 +40,17 @@ pub fn Required.parse(list: Str) -> Required {
 }
 
 // Other keywords may come anywhere, and a required one may be repeated, as a long TITLE is.
-pub spec fn Required.is_met_by(self, found: [Text]) -> Bool {
+pub spec fn Required.is_met_by(self, found: [[u8]]) -> Bool {
   (every keyword in @keywords { found.has(keyword) }) and @is_in_order(found)
 }
 
-pub spec fn Required.is_in_order(self, found: [Text]) -> Bool {
+pub spec fn Required.is_in_order(self, found: [[u8]]) -> Bool {
   every later in 0..found.size {
     every earlier in 0..later { @allows_order(found[earlier], found[later]) }
   }
 }
 
-spec fn Required.allows_order(self, earlier: Text, later: Text) -> Bool {
+spec fn Required.allows_order(self, earlier: [u8], later: [u8]) -> Bool {
   if @keywords.find(earlier) is some(first) and @keywords.find(later) is some(second) {
     first <= second
   } else {
