@@ -3,10 +3,15 @@
 // A header line is split just before its colon. So its row starts with #, which analysis tools can
 // skip as a comment, and its value starts with a colon, which stops a spreadsheet from turning it
 // into a date or running it as a formula.
+part proofs/sheet
+
 import csv
+import system
 import ./header { Entry, Header }
+import ./header_text { carried, keyword }
 import ./refusal { Refusal }
 import ./required { Required }
+import ./sheet_text { holds, is_header_row, is_point_row, line_in }
 import ./spectrum { Point, Spectrum, read_number }
 
 pub fn write(spectrum: Spectrum) -> Text {
@@ -27,17 +32,31 @@ pub fn write(spectrum: Spectrum) -> Text {
 fn write_entry(edit out: csv.Writer, entry: Entry) { out.write_row([entry.label, ":{entry.rest}"]) }
 
 pub fn read(text: Str, required: Required) -> Spectrum {
+  spec all = sheet_text.rows_in(text)
+  claim succeeds == (sheet_text.is_csv(text) and sheet_text.is_acceptable(all, required))
   claim if succeeds { required.is_met_by(result.header.keywords()) }
+  claim if succeeds { result.header.lines() == sheet_text.header(all) }
+  claim if succeeds { sheet_text.has_points(all, result.points) }
 
   var rows = csv.reader(text, ','), header = Header.new(), points = List<Point>()
   var row_keywords = List<Text>(), is_in_header = true
+  spec var done = 0
   while next_row(edit rows) {
+    invariant is_reading(rows) and is_rest_csv(rows) == sheet_text.is_csv(text)
+    invariant 0 <= done <= all.size and rows_left(rows) == all[done..]
+    invariant is_in_header == (done <= sheet_text.header_size(all))
+    invariant has_read_header(all, done, header, row_keywords)
+      and has_read_points(all, done, points)
+
     cells = without_padding(rows.row)
     if cells.is_empty() { continue }
+    prove cells == all[done]
+    spec done += 1
     if is_in_header and cells[0].starts_with("#") {
       entry = read_entry(cells) else fail Refusal.bad_line(rows.line, :not_a_header_row)
       row_keywords.push(entry.keyword)
       header.add(entry)
+      proof carrying_one_more(sheet_text.header_lines(all), done - 1)
       continue
     }
 
@@ -52,17 +71,36 @@ pub fn read(text: Str, required: Required) -> Spectrum {
 }
 
 fn next_row(edit rows: csv.Reader) -> Bool {
+  proved require is_reading(rows)
+  claim if fails { not is_rest_csv(old rows) }
+  claim if succeeds {
+    is_reading(rows) and is_rest_csv(rows) == is_rest_csv(old rows)
+  }
+
+  claim if succeeds and not result { is_rest_csv(rows) and rows_left(old rows).size == 0 }
+  claim if succeeds and result {
+    rows_left(old rows) == unless_empty(sheet_text.unpadded(rows.row)) + rows_left(rows)
+  }
+
   rows.next() catch e { fail Refusal.bad_line(e.line, :not_csv(e.kind)) }
 }
 
 // A spreadsheet fills each row out to the width of the widest.
 fn without_padding(row: [Text]) -> [Text] {
+  claim result == sheet_text.unpadded(row)
+
   last = row.find_last_where(cell => not cell.is_blank()) else return []
   row[..last + 1]
 }
 
 // Also takes a whole header line in one cell, as it is when pasted from an EMSA/MAS file.
 fn read_entry(cells: [Text]) -> Entry? {
+  claim (result is not none) == is_header_row(cells)
+  claim if result is some(entry) {
+    entry.keyword == keyword(line_in(cells))
+      and (entry.bytes() == line_in(cells) or header_text.is_marker(entry.keyword))
+  }
+
   match cells {
     [line] => Entry.parse(line)
     [label, rest] if rest.starts_with(":") and not label.has(':') => Entry.parse("{label}{rest}")
@@ -72,12 +110,17 @@ fn read_entry(cells: [Text]) -> Entry? {
 
 // Not just any words will do, or swapped columns and a mistyped first point would go unnoticed.
 fn are_column_names(cells: [Text]) -> Bool {
+  claim result == sheet_text.are_column_names(cells)
+
   [first, second] = cells else return false
   first.trim().lower_ascii().starts_with("energy")
     and second.trim().lower_ascii().starts_with("count")
 }
 
 fn read_point(cells: [Text], line: Int) -> Point {
+  claim succeeds == is_point_row(cells)
+  claim if succeeds { holds(cells, result) }
+
   [energy, count] = cells else fail Refusal.bad_line(line, :not_two_cells(cells.size))
   Point { energy: read_number(energy.trim(), line), count: read_number(count.trim(), line) }
 }
