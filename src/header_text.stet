@@ -17,6 +17,13 @@ pub spec fn is_blank(text: [u8]) -> Bool {
   every char in utf8_chars(text) { is_blank_char(char) }
 }
 
+pub proof fn visible_start(text: [u8]) {
+  require text.size > 0, ' ' < text[0] < 0x80
+  claim not is_blank(text)
+
+  prove utf8_chars(text).size > 0 and utf8_chars(text)[0] == Int(text[0])
+}
+
 // Has no space, line break or other control character.
 pub spec fn is_word(text: [u8]) -> Bool {
   every byte in text { byte > ' ' }

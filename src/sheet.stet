@@ -3,33 +3,88 @@
 // A header line is split just before its colon. So its row starts with #, which analysis tools can
 // skip as a comment, and its value starts with a colon, which stops a spreadsheet from turning it
 // into a date or running it as a formula.
-part proofs/sheet
+part proofs/sheet, proofs/sheet_writing
 
 import csv
 import system
 import ./header { Entry, Header }
 import ./header_text { carried, keyword }
+import ./numeral
 import ./refusal { Refusal }
 import ./required { Required }
 import ./sheet_text { holds, is_header_row, is_point_row, line_in }
 import ./spectrum { Point, Spectrum, read_number }
 
 pub fn write(spectrum: Spectrum) -> Text {
-  var out = csv.Writer.for_programs(',', line_ending: :lf)
+  claim sheet_text.describes(result, spectrum)
+
+  var out = Rows.new()
   header = spectrum.header
-  for entry in header.entries { write_entry(edit out, entry) }
+  for at, entry in header.entries {
+    invariant out.written == entry_rows(header.entries[..at])
+
+    out.add_entry(entry)
+  }
 
   // The lines around the data only need a row if they aren't the ones that would be written anyway.
   usual = Header.new()
-  if header.data_start != usual.data_start { write_entry(edit out, header.data_start) }
-  if header.data_end != usual.data_end { write_entry(edit out, header.data_end) }
+  if header.data_start != usual.data_start { out.add_entry(header.data_start) }
+  if header.data_end != usual.data_end { out.add_entry(header.data_end) }
+  spec entries =
+    with_markers(header, header.data_start != usual.data_start, header.data_end != usual.data_end)
+  prove out.written == entry_rows(entries)
 
-  out.write_row(["energy", "count"])
-  for point in spectrum.points { out.write_row([point.energy.text, point.count.text]) }
-  out.take_text()
+  out.add(["energy", "count"])
+  for at, point in spectrum.points {
+    invariant out.written == all_rows(entries, spectrum.points[..at])
+
+    out.add([point.energy.text, point.count.text])
+  }
+
+  text = out.into_text()
+  proof rows_describe(
+    text,
+    spectrum,
+    header.data_start != usual.data_start,
+    header.data_end != usual.data_end,
+  )
+  text
 }
 
-fn write_entry(edit out: csv.Writer, entry: Entry) { out.write_row([entry.label, ":{entry.rest}"]) }
+// A CSV that's being written, and the cells that a reader will find in it.
+type Rows { writer: csv.Writer, written: ProofOnly<List<List<Text>>> = proof_only([]) }
+  claim is_writing(@writer, @written)
+
+fn Rows.new() -> Rows {
+  Rows { writer: csv.Writer.for_programs(',', line_ending: :lf) }
+}
+
+fn Rows.add(edit self, cells: [Text]) {
+  proved require cells.size == 2
+  claim @written == old @written + [cells]
+
+  spec before = @writer
+  @writer.write_row(cells)
+  @written = proof_only(@written + [cells])
+  proof csv.written_table_grows(
+    @writer.pending_text(),
+    before.pending_text(),
+    @written,
+    @written.size - 1,
+    before,
+  )
+}
+
+fn Rows.add_entry(edit self, entry: Entry) { @add([entry.label, ":{entry.rest}"]) }
+
+fn Rows.into_text(take self) -> Text {
+  claim sheet_text.is_csv(result)
+    and csv.table_of(csv.without_bom(result, true), ',') == (old self).written
+
+  proof csv.written_table_reads_back(@writer.pending_text(), @written, ',', false)
+  var writer = take @writer
+  writer.take_text()
+}
 
 pub fn read(text: Str, required: Required) -> Spectrum {
   spec all = sheet_text.rows_in(text)

@@ -4,7 +4,7 @@ import system
 import ./header_text { declares_size, is_blank, is_usable, keyword }
 import ./numeral
 import ./required { Required }
-import ./spectrum { Point }
+import ./spectrum { Point, Spectrum }
 
 pub spec fn is_csv(text: [u8]) -> Bool {
   csv.is_table(csv.without_bom(text, true), ',', system.no_limit)
@@ -17,6 +17,19 @@ pub spec fn is_acceptable(rows: [[[u8]]], required: Required) -> Bool {
     and required.is_in_order(header_lines(rows).map(line => keyword(line)))
     and is_usable(header(rows))
     and declares_size(header(rows), rows.size - data_start(rows))
+}
+
+// The text has this spectrum's header lines and points, and meets any list that the spectrum meets.
+pub spec fn describes(text: [u8], spectrum: Spectrum) -> Bool {
+  rows = rows_in(text)
+  is_csv(text)
+    and header(rows) == spectrum.header.lines()
+    and has_points(rows, spectrum.points)
+    and every required: Required {
+      if required.is_met_by(header_text.keywords(spectrum.header.lines())) {
+        is_acceptable(rows, required)
+      }
+    }
 }
 
 // The rows after the header have just these points, in this order, and spelled as they are.

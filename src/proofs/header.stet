@@ -102,3 +102,9 @@ proof fn adding_an_entry(entries: [Entry], entry: Entry, value: [u8]) {
     adding_a_line(before, entry.bytes(), other)
   }
 }
+
+pub proof fn Header.is_all_carried(self) {
+  claim header_text.carried(@lines()) == @lines()
+
+  prove every line in @lines() { is_carried(header_text.keyword(line)) }
+}
