@@ -1,5 +1,5 @@
 // The EMSA/MAS text format.
-part proofs/emsa
+part proofs/emsa, proofs/emsa_writing
 
 import ./axis
 import ./emsa_text { count_texts, has_points, is_data_line, paired_texts, words, words_in }
@@ -204,19 +204,42 @@ fn add_numbers(edit numbers: List<Number>, field: Str, line_number: Int) {
 
 // Returns the file, and the header values that had to change.
 pub fn write(spectrum: Spectrum) -> (Text, List<Change>) {
+  claim succeeds and emsa_text.describes(result.0, spectrum)
+
   chosen = layout.choose(spectrum)
   var out = ""
-  for entry in chosen.header.entries { out.add("{entry.line()}\r\n") }
+  for at, entry in chosen.header.entries {
+    invariant out == with_endings(chosen.header.lines()[..at])
+
+    out.add("{entry.line()}\r\n")
+  }
+
   out.add("{chosen.header.data_start.line()}\r\n")
+  spec var data: [[u8]] = []
+  spec var done: [Point] = []
   for points in spectrum.points.chunks(points_per_line(chosen.header)) {
-    out.add("{data_line(points, chosen.is_y_only)}\r\n")
+    invariant done + _rest.remaining().flat_map(later => later) == spectrum.points
+    invariant out == with_endings(chosen.header.lines() + [chosen.header.data_start.bytes()] + data)
+    invariant is_data_for(data, done, chosen.is_y_only)
+
+    line = data_line(points, chosen.is_y_only)
+    out.add("{line}\r\n")
+    proof one_more_data_line(data, done, line, points, chosen.is_y_only)
+    spec data += [line.bytes]
+    spec done += points
   }
 
   out.add("{chosen.header.data_end.line()}\r\n")
+  proof file_describes(out, spectrum, chosen.header, data, chosen.is_y_only)
   (out, chosen.changes)
 }
 
 fn data_line(points: [Point], is_y_only: Bool) -> Text {
+  proved require points.size > 0
+  claim result == texts_of(points, is_y_only).join(", ") + if is_y_only { "," } else { "" }
+
+  proof counts_joined(points)
+  proof pairs_joined(points)
   if is_y_only { return points.map(point => "{point.count.text},").join(" ") }
   points.map(point => "{point.energy.text}, {point.count.text}").join(", ")
 }

@@ -1,8 +1,10 @@
 // What the text of an EMSA/MAS file means. Only claims use this, to judge the code in emsa.stet.
+import ./axis
 import ./header_text { declares_size, has_datatype, is_blank, is_usable, numeral_for }
+import ./layout
 import ./numeral
 import ./required { Required }
-import ./spectrum { Point, are_on_axis }
+import ./spectrum { Point, Spectrum, are_on_axis }
 
 pub spec fn is_acceptable(lines: [[u8]], required: Required) -> Bool {
   start(lines) < end(lines) < lines.size
@@ -12,6 +14,20 @@ pub spec fn is_acceptable(lines: [[u8]], required: Required) -> Bool {
     and is_data(data(lines), header(lines))
     and declares_size(header(lines), point_count(data(lines), header(lines)))
     and every line in lines[end(lines) + 1..] { may_follow_data(line) }
+}
+
+// The text has this spectrum's optional lines and points, and meets any list that the spectrum
+// meets.
+pub spec fn describes(text: [u8], spectrum: Spectrum) -> Bool {
+  lines = lines_in(text)
+  has_datatype(header(lines), "Y") == axis.is_evenly_spaced(spectrum.energies())
+    and has_points(data(lines), header(lines), spectrum.points)
+    and layout.other_lines(header(lines)) == layout.other_lines(spectrum.header.lines())
+    and every required: Required {
+      if required.is_met_by(header_text.keywords(spectrum.header.lines())) {
+        is_acceptable(lines, required)
+      }
+    }
 }
 
 // The data has just these points, in this order. What's written is spelled as they are.

@@ -24,6 +24,12 @@ pub proof fn visible_start(text: [u8]) {
   prove utf8_chars(text).size > 0 and utf8_chars(text)[0] == Int(text[0])
 }
 
+pub proof fn space_is_blank(text: [u8]) {
+  claim is_blank(" " + text) == is_blank(text)
+
+  utf8_chars_join(" ", text)
+}
+
 // Has no space, line break or other control character.
 pub spec fn is_word(text: [u8]) -> Bool {
   every byte in text { byte > ' ' }

@@ -6,6 +6,7 @@ import ./header { Header, is_plain }
 import ./header_text { declares_size, is_carried, is_usable, is_word, numeral_for, values }
 import ./number { Number }
 import ./numeral
+import ./required { Required }
 import ./spectrum { Point, Spectrum, are_on_axis, points_per_line }
 
 // A header value that had to be replaced, which the user is told about.
@@ -23,6 +24,10 @@ pub type Layout {
 
 spec fn describes_data(keyword: [u8]) -> Bool {
   keyword == "NCOLUMNS" or keyword == "DATATYPE" or keyword == "XPERCHAN" or keyword == "OFFSET"
+}
+
+pub spec fn other_lines(lines: [[u8]]) -> [[u8]] {
+  lines.filter(line => not describes_data(header_text.keyword(line)))
 }
 
 // Every line keeps its place, and only one that describes the data may change, or be added if it's

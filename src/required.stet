@@ -83,3 +83,10 @@ pub fn Required.check_order(self, found: [Text]) {
     latest = rank
   }
 }
+
+pub proof fn Required.ignores_others(self, found: [[u8]], at: Int, others: [[u8]]) {
+  require 0 <= at <= found.size, @is_met_by(found), every other in others { not found.has(other) }
+  claim @is_met_by(found[..at] + others + found[at..])
+
+  prove every other in others { @keywords.find(other) is none }
+}

@@ -108,3 +108,7 @@ pub proof fn Header.is_all_carried(self) {
 
   prove every line in @lines() { is_carried(header_text.keyword(line)) }
 }
+
+pub proof fn Header.lines_have_keywords(self) {
+  claim every at, entry in @entries { header_text.keyword(@lines()[at]) == entry.keyword }
+}

@@ -45,3 +45,41 @@ proof fn small_numerals() {
 
   prove numeral.digits("1") == "1" and numeral.scale("1") == 0
 }
+
+proof fn same_other_lines(before: [[u8]], after: [[u8]]) {
+  require before.size == after.size
+  require every at, line in before {
+    line == after[at]
+      or describes_data(header_text.keyword(line))
+        and describes_data(header_text.keyword(after[at]))
+  }
+
+  claim other_lines(before) == other_lines(after)
+}
+
+pub proof fn corrections_keep_other_lines(before: Header, after: Header) {
+  require corrects_only(before, after)
+  claim other_lines(after.lines()) == other_lines(before.lines())
+
+  size = before.entries.size
+  before.lines_have_keywords()
+  after.lines_have_keywords()
+  same_other_lines(before.lines(), after.lines()[..size])
+  prove other_lines(after.lines()[size..]).size == 0
+  prove after.lines() == after.lines()[..size] + after.lines()[size..]
+}
+
+// A keyword is only added if it was missing, and then it can't have been required.
+pub proof fn corrections_keep_order(before: Header, after: Header, required: Required) {
+  require corrects_only(before, after), required.is_met_by(header_text.keywords(before.lines()))
+  claim required.is_met_by(header_text.keywords(after.lines()))
+
+  was = header_text.keywords(before.lines())
+  now = header_text.keywords(after.lines())
+  before.lines_have_keywords()
+  after.lines_have_keywords()
+  added = now[before.entries.size..after.entries.size]
+  prove now == was[..before.entries.size] + added + was[before.entries.size..]
+  prove every keyword in added { not was.has(keyword) }
+  required.ignores_others(was, before.entries.size, added)
+}
