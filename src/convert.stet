@@ -1,14 +1,37 @@
 // Whole conversions, from one file's bytes to another's.
+part round_trip
+
 import ./emsa
+import ./emsa_text
+import ./header_text
 import ./layout { Change }
+import ./number
+import ./numeral
 import ./required { Required }
 import ./sheet
+import ./sheet_text
+import ./spectrum { Point, Spectrum }
 
 pub type Direction = to_csv | from_csv
 
 pub data Converted { bytes: List<u8>, changes: List<Change> = [] }
 
 pub fn run(direction: Direction, input: [u8], required: Required) -> Converted {
+  spec source = decode(input).0
+  claim succeeds == match direction {
+    :to_csv => emsa_text.is_acceptable(emsa_text.lines_in(source), required)
+    :from_csv =>
+      sheet_text.is_csv(source) and sheet_text.is_acceptable(sheet_text.rows_in(source), required)
+  }
+
+  claim if succeeds and direction is :to_csv and is_utf8(input) {
+    result.bytes == sheet.write(emsa.read(source, required))
+  }
+
+  claim if succeeds and direction is :from_csv and is_utf8(input) {
+    result.bytes == emsa.write(sheet.read(source, required)).0
+  }
+
   (text, encoding) = decode(input)
   match direction {
     :to_csv => Converted { bytes: encode(sheet.write(emsa.read(text, required)), encoding) }
@@ -24,6 +47,10 @@ pub fn run(direction: Direction, input: [u8], required: Required) -> Converted {
 type Encoding = utf8 | latin1
 
 fn decode(input: [u8]) -> (Text, Encoding) {
+  claim if is_utf8(input) {
+    result.0 == (input.strip_prefix("\u{feff}") else input) and result.1 is :utf8
+  }
+
   bytes = input.strip_prefix("\u{feff}") else input
   if bytes.utf8() is some(text) { (text, :utf8) } else { (Text.from_latin1(bytes), :latin1) }
 }

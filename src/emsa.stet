@@ -205,6 +205,7 @@ fn add_numbers(edit numbers: List<Number>, field: Str, line_number: Int) {
 // Returns the file, and the header values that had to change.
 pub fn write(spectrum: Spectrum) -> (Text, List<Change>) {
   claim succeeds and emsa_text.describes(result.0, spectrum)
+  claim succeeds and result.0.starts_with("#")
 
   chosen = layout.choose(spectrum)
   var out = ""

@@ -128,3 +128,21 @@ pub proof fn respelled_axis(energy: [u8], axis: ([u8], [u8]), other: ([u8], [u8]
   same_value_at(other.0, axis.0, place)
   same_value_at(other.1, axis.1, place)
 }
+
+pub proof fn position_decides_energy(
+  first: [u8],
+  second: [u8],
+  offset: [u8],
+  step: [u8],
+  position: Int,
+) {
+  claim if is_on_axis(first, offset, step, position)
+      and is_on_axis(second, offset, step, position) {
+    same_value(first, second)
+  }
+
+  place = places(first) + places(second) + places(offset) + places(step)
+  on_axis_at(first, offset, step, position, place)
+  on_axis_at(second, offset, step, position, place)
+  same_value_at(first, second, place)
+}

@@ -17,6 +17,7 @@ import ./spectrum { Point, Spectrum, read_number }
 
 pub fn write(spectrum: Spectrum) -> Text {
   claim sheet_text.describes(result, spectrum)
+  claim not result.starts_with("\u{feff}")
 
   var out = Rows.new()
   header = spectrum.header
@@ -78,6 +79,7 @@ fn Rows.add(edit self, cells: [Text]) {
 fn Rows.add_entry(edit self, entry: Entry) { @add([entry.label, ":{entry.rest}"]) }
 
 fn Rows.into_text(take self) -> Text {
+  claim not result.starts_with("\u{feff}")
   claim sheet_text.is_csv(result)
     and csv.table_of(csv.without_bom(result, true), ',') == (old self).written
 

@@ -25,8 +25,10 @@ proof fn lines_read_back(lines: [[u8]]) {
     lines[0].starts_with("#"),
     every line in lines { header_text.is_one_line(line) }
   claim emsa_text.lines_in(with_endings(lines)) == lines
+  claim with_endings(lines).starts_with("#")
 
   endings_are_unified(lines)
+  prove with_endings(lines) == lines[0] + "\r\n" + with_endings(lines[1..])
   prove with_endings(lines).ends_with("\n")
   prove with_line_feeds(lines) == lines[0] + "\n" + with_line_feeds(lines[1..])
   prove with_line_feeds(lines).replace("\r", "\n") == with_line_feeds(lines)
@@ -165,6 +167,7 @@ proof fn sections_are_found(header: Header, data: [[u8]], is_y_only: Bool) {
 
   spec lines = file_of(header, data)
   claim emsa_text.lines_in(with_endings(lines)) == lines
+  claim with_endings(lines).starts_with("#")
   claim emsa_text.start(lines) == header.entries.size and emsa_text.end(lines) == lines.size - 1
   claim emsa_text.header(lines) == header.lines() and emsa_text.data(lines) == data
   claim every line in header.lines() { emsa_text.may_be_in_header(line) }
@@ -200,7 +203,7 @@ proof fn file_describes(
     header_text.declares_size(header.lines(), spectrum.points.size)
   require header_text.has_datatype(header.lines(), if is_y_only { "Y" } else { "XY" })
   require if is_y_only { are_on_axis(spectrum.points, header.lines()) }
-  claim emsa_text.describes(text, spectrum)
+  claim emsa_text.describes(text, spectrum) and text.starts_with("#")
 
   sections_are_found(header, data, is_y_only)
   layout.corrections_keep_other_lines(spectrum.header, header)

@@ -1,0 +1,81 @@
+// Rules 1 and 6, proved of whole conversions: what goes in comes back.
+part of convert
+
+// An energy may be respelled when it's rebuilt, but a count may not.
+pub spec fn is_kept(before: Spectrum, after: Spectrum) -> Bool {
+  has_same_points(before.points, after.points)
+    and layout.other_lines(after.header.lines()) == layout.other_lines(before.header.lines())
+}
+
+pub spec fn has_same_points(before: [Point], after: [Point]) -> Bool {
+  after.size == before.size and every at, point in before {
+    numeral.same_value(after[at].energy.text, point.energy.text)
+      and after[at].count.text == point.count.text
+  }
+}
+
+// The CSV of any UTF-8 file is accepted back, and gives a file with all that the first one had.
+// Nothing calls this. Its claim proves it for every input.
+pub fn file_comes_back(file: Str, required: Required) -> ProofOnly<Bool> {
+  claim succeeds and result
+
+  there = run(:to_csv, file, required) catch _ { return proof_only(true) }
+  first = emsa.read(decode(file).0, required)
+  csv = sheet.write(first)
+  prove decode(there.bytes).0 == csv
+  second = sheet.read(csv, required)
+  proof rows_decide_points(sheet_text.rows_in(csv), first.points, second.points)
+
+  back = run(:from_csv, there.bytes, required)
+  rewritten = emsa.write(second).0
+  prove decode(back.bytes).0 == rewritten
+  last = emsa.read(decode(back.bytes).0, required)
+  proof data_decides_points(emsa_text.lines_in(rewritten), second.points, last.points)
+  proof_only(is_kept(first, last))
+}
+
+// The same, starting from a CSV.
+pub fn sheet_comes_back(csv: Str, required: Required) -> ProofOnly<Bool> {
+  claim succeeds and result
+
+  there = run(:from_csv, csv, required) catch _ { return proof_only(true) }
+  first = sheet.read(decode(csv).0, required)
+  file = emsa.write(first).0
+  prove decode(there.bytes).0 == file
+  second = emsa.read(file, required)
+  proof data_decides_points(emsa_text.lines_in(file), first.points, second.points)
+
+  back = run(:to_csv, there.bytes, required)
+  rewritten = sheet.write(second)
+  prove decode(back.bytes).0 == rewritten
+  last = sheet.read(decode(back.bytes).0, required)
+  proof rows_decide_points(sheet_text.rows_in(rewritten), second.points, last.points)
+  proof_only(is_kept(first, last))
+}
+
+proof fn rows_decide_points(rows: [[[u8]]], before: [Point], after: [Point]) {
+  require sheet_text.has_points(rows, before), sheet_text.has_points(rows, after)
+  claim after == before
+
+  prove every at, point in after { point == before[at] } by {
+    number.text_decides_all(point.energy, before[at].energy)
+    number.text_decides_all(point.count, before[at].count)
+  }
+}
+
+proof fn data_decides_points(lines: [[u8]], before: [Point], after: [Point]) {
+  require emsa_text.has_points(emsa_text.data(lines), emsa_text.header(lines), before)
+  require emsa_text.has_points(emsa_text.data(lines), emsa_text.header(lines), after)
+  claim has_same_points(before, after)
+
+  header = emsa_text.header(lines)
+  offset = header_text.numeral_for(header, "OFFSET") else ""
+  step = header_text.numeral_for(header, "XPERCHAN") else ""
+  prove after.size == before.size
+  prove every at, point in before { after[at].count.text == point.count.text }
+  prove every at, point in before {
+    numeral.same_value(after[at].energy.text, point.energy.text)
+  } by {
+    numeral.position_decides_energy(after[at].energy.text, point.energy.text, offset, step, at)
+  }
+}
