@@ -25,9 +25,20 @@ Options is cli.Cli {
 
 type Failure = refused(Refusal) | unreadable(io.Error) | unwritable(io.Error) | output_is_input
 
+// `run` is the only way to an output, so its claims cover the whole program.
+claim never uses files except [files.read, io.save_or_print]
+claim never uses io.save_or_print except [run]
+
 fn run(direction: Direction, required: Required, options: Options) {
   // A file that's refused produces no output.
   claim before io.save_or_print(_, _) { convert.run returned _ }
+
+  // The file that's named as the input is never overwritten.
+  claim before io.save_or_print(out, _) {
+    if options.file?.path() is some(source) and out is some(target) {
+      io.is_same_file(source, target) returned false
+    }
+  }
 
   input = io.reader_or_stdin(options.file?.path()).read_all() catch e { fail Failure.unreadable(e) }
   if options.file?.path() is some(source) and options.out?.path() is some(target) {

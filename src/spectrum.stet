@@ -34,7 +34,11 @@ pub fn Spectrum.new(take header: Header, take points: List<Point>) -> Spectrum {
   Spectrum { header, points }
 }
 
-pub fn Spectrum.energies(self) -> List<Number> { @points.map(point => point.energy) }
+pub fn Spectrum.energies(self) -> List<Number> {
+  claim result.size == @points.size and every at, point in @points { result[at] == point.energy }
+
+  @points.map(point => point.energy)
+}
 
 pub fn points_per_line(header: Header) -> Int {
   claim if is_usable(header.lines()) { succeeds and result >= 1 }
