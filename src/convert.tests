@@ -131,3 +131,56 @@ test "a damaged file is refused, or else its points survive a round trip" (
     expect after[index].energy.has_value_of(point.energy) and after[index].count == point.count
   }
 }
+
+test "the most extreme energies come back, in either layout" {
+  energies = each("-1e999 0 1e999", "1e-999 2e-999 3e-999", "1e-999 1e999", "1e-999 1e999 2e999")
+  sheet = energies.words().map(energy => "{energy},1e-999\n").join("")
+  file = from_csv(sheet)
+  expect file.contains(": XY\r\n") == energies.ends_with("2e999")
+
+  points = emsa.read(decode(file).0, Required.parse("")).points
+  expect points.size == energies.words().count()
+  for at, energy in energies.words() {
+    expect points[at].energy.has_value_of(number.of(energy)) and points[at].count.text == "1e-999"
+  }
+}
+
+// A, B and C are required, in that order. A rank of 0 is for the others.
+table Line | label: Str  | rank: Int {
+  a        | "#A"        | 1
+  b        | "#b  -kV"   | 2
+  c        | "#C"        | 3
+  own      | "##A"       | 0
+  latin1   | "#SPOT"     | 0
+  checksum | "#Checksum" | 0
+}
+
+// The proofs of the round trip stop at UTF-8, and judge the order by `Required.is_met_by`.
+test "both formats accept a header just when it's in order, and carry it in any encoding" (
+  lines: List<Line>,
+  is_sorted_first: Bool,
+) {
+  shown = if is_sorted_first { (lines + [:a, :b, :c]).sorted_by(line => line.rank) } else { lines }
+  var file = List<u8>(), sheet = List<u8>(), carried = List<u8>()
+  for at, line in shown {
+    value = concat([": {at}", if line is :latin1 { [0xB5] } else { [] }])
+    file.append(concat([line.label, value, "\r\n"]))
+    sheet.append(concat([line.label, ",", value, "\n"]))
+    if line is not :checksum { carried.append(concat([line.label, value, "\r\n"])) }
+  }
+
+  rest = "#DATATYPE: XY\r\n#SPECTRUM:\r\n1, 5\r\n2, 6\r\n4, 7\r\n#ENDOFDATA:\r\n"
+  file.extend(rest)
+  sheet.extend("#DATATYPE,: XY\n#SPECTRUM,:\n#ENDOFDATA,:\n1,5\n2,6\n4,7\n")
+
+  required = Required.parse("A,B,C")
+  var ranks = shown.map(line => line.rank).filter(rank => rank > 0)
+  ranks.dedup()
+  if ranks == [1, 2, 3] {
+    expect from_csv(run(:to_csv, file, required).bytes) == concat([carried, rest])
+    expect run(:from_csv, sheet, required).bytes == concat([carried, rest])
+  } else {
+    expect run(:to_csv, file, required) fails :missing_keywords(_) | :out_of_order(_, _)
+    expect run(:from_csv, sheet, required) fails :missing_keywords(_) | :out_of_order(_, _)
+  }
+}
