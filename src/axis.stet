@@ -85,6 +85,7 @@ pub proof fn formula_holds_of_text(
   require energy.at(place) == offset.at(place) + step.at(place) * position
   claim numeral.is_on_axis(energy.text, offset.text, step.text, position)
 
+  // Each of the three is spelled with the value that the arithmetic used.
   number.text_has_the_value(energy, place)
   number.text_has_the_value(offset, place)
   number.text_has_the_value(step, place)

@@ -62,7 +62,6 @@ fn read_header(lines: [Str], start: Size, end: Size) -> Header {
   var header = Header.new()
   for at in 0..start {
     invariant header.lines() == emsa_text.kept(lines[..at])
-    invariant every line in lines[..at] { emsa_text.may_be_in_header(line) }
 
     proof keeping_one_more(lines, at)
     add_header_line(edit header, lines[at], at + 1)
@@ -109,7 +108,6 @@ fn read_pairs(lines: [Str], first_line: Int) -> List<Point> {
   var points = List<Point>()
   for at, line in lines {
     invariant paired_texts(points) == words(lines[..at])
-    invariant every done in lines[..at] { is_data_line(done) and words_in(done).size % 2 == 0 }
 
     numbers = numbers_in(line, first_line + at)
     if numbers.size % 2 != 0 { fail Refusal.bad_line(first_line + at, :unpaired_energy) }
@@ -137,7 +135,6 @@ fn read_counts(header: Header, lines: [Str], first_line: Int) -> List<Point> {
   var counts = List<Number>()
   for at, line in lines {
     invariant texts(counts) == words(lines[..at])
-    invariant every done in lines[..at] { is_data_line(done) }
 
     counts.append(numbers_in(line, first_line + at))
   }
@@ -196,7 +193,6 @@ fn add_numbers(edit numbers: List<Number>, field: Str, line_number: Int) {
   for at, word in field.words() {
     invariant at <= all.size and _rest.remaining() == all[at..]
     invariant texts(numbers) == texts(old numbers) + all[..at]
-    invariant every done in all[..at] { numeral.is_valid(done) }
 
     numbers.push(read_number(word, line_number))
   }

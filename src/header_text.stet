@@ -20,15 +20,9 @@ pub spec fn is_blank(text: [u8]) -> Bool {
 pub proof fn visible_start(text: [u8]) {
   require text.size > 0, ' ' < text[0] < 0x80
   claim not is_blank(text)
-
-  prove utf8_chars(text).size > 0 and utf8_chars(text)[0] == Int(text[0])
 }
 
-pub proof fn space_is_blank(text: [u8]) {
-  claim is_blank(" " + text) == is_blank(text)
-
-  utf8_chars_join(" ", text)
-}
+pub proof fn space_is_blank(text: [u8]) { claim is_blank(" " + text) == is_blank(text) }
 
 // Has no space, line break or other control character.
 pub spec fn is_word(text: [u8]) -> Bool {

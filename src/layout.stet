@@ -129,7 +129,6 @@ fn Layout.set_number(edit self, keyword: Str, wanted: Number?, placeholder: Str)
     proof numeral.is_one_word(right.text)
     if not (current is some(found) and found.has_value_of(right)) { @set(keyword, right.text) }
   } else if current is none {
-    proof numeral.is_one_word(placeholder)
     @set(keyword, placeholder)
   }
 }

@@ -79,8 +79,6 @@ pub fn Number.units(self, places: Size) -> Integer {
 pub proof fn text_has_the_value(number: Number, places: Int) {
   require places >= number.places
   claim numeral.is_valid(number.text) and numeral.value_at(number.text, places) == number.at(places)
-
-  big.exponents_add(10, numeral.scale(number.text) + number.places, places - number.places)
 }
 
 pub proof fn text_decides_all(first: Number, second: Number) {
@@ -102,6 +100,8 @@ pub fn Number.has_value_of(self, other: Number) -> Bool {
   claim result == numeral.same_value(@text, other.text)
 
   places = max(@places, other.places)
+
+  // Both texts have the values that are compared.
   proof text_has_the_value(self, places)
   proof text_has_the_value(other, places)
   @units(places).compare(other.units(places)) == 0

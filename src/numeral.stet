@@ -43,12 +43,6 @@ pub spec fn exponent_start(text: [u8]) -> Int { min(text.find_or_end('e'), text.
 pub proof fn is_one_word(text: [u8]) {
   require is_valid(text)
   claim text.size > 0 and every byte in text { is_digit(byte) or "+-.eE".bytes.has(byte) }
-
-  prove every byte in unsigned(text).cut('.').0 { is_digit(byte) }
-  prove every byte in fraction(text) { is_digit(byte) }
-  prove every byte in unsigned(text) { is_digit(byte) or byte == '.' }
-  prove every byte in text[..exponent_start(text)] { is_digit(byte) or "+-.".bytes.has(byte) }
-  prove every byte in text[exponent_start(text)..] { is_digit(byte) or "+-eE".bytes.has(byte) }
 }
 
 // Numerals with different places are compared at the finest of them.
@@ -101,19 +95,6 @@ pub proof fn on_axis_at(energy: [u8], offset: [u8], step: [u8], position: Int, p
   finer_place(energy, coarse, place)
   finer_place(offset, coarse, place)
   finer_place(step, coarse, place)
-  scaling_keeps_sums(
-    value_at(energy, coarse),
-    value_at(offset, coarse),
-    value_at(step, coarse),
-    position,
-    big.power(10, place - coarse),
-  )
-}
-
-proof fn scaling_keeps_sums(total: Int, start: Int, step: Int, count: Int, factor: Int) {
-  require factor > 0
-  claim (total == start + step * count)
-    == (total * factor == start * factor + step * factor * count)
 }
 
 // The offset and the step may be spelled in any way.
@@ -125,6 +106,8 @@ pub proof fn respelled_axis(energy: [u8], axis: ([u8], [u8]), other: ([u8], [u8]
   place = places(energy) + places(axis.0) + places(axis.1) + places(other.0) + places(other.1)
   on_axis_at(energy, axis.0, axis.1, position, place)
   on_axis_at(energy, other.0, other.1, position, place)
+
+  // At one place, both offsets are the same number of units, and so are both steps.
   same_value_at(other.0, axis.0, place)
   same_value_at(other.1, axis.1, place)
 }
@@ -142,6 +125,8 @@ pub proof fn position_decides_energy(
   }
 
   place = places(first) + places(second) + places(offset) + places(step)
+
+  // Both energies equal the same sum.
   on_axis_at(first, offset, step, position, place)
   on_axis_at(second, offset, step, position, place)
   same_value_at(first, second, place)

@@ -74,9 +74,6 @@ pub fn Required.check_order(self, found: [Text]) {
   for at, keyword in found {
     invariant every earlier in 0..at { (@keywords.find(found[earlier]) else 0) <= latest }
     invariant latest == 0 or any earlier in 0..at { @keywords.find(found[earlier]) == latest }
-    invariant every later in 0..at {
-      every earlier in 0..later { @allows_order(found[earlier], found[later]) }
-    }
 
     rank = @keywords.find(keyword) else continue
     if rank < latest { fail Refusal.out_of_order(keyword, @keywords[latest]) }
@@ -87,6 +84,4 @@ pub fn Required.check_order(self, found: [Text]) {
 pub proof fn Required.ignores_others(self, found: [[u8]], at: Int, others: [[u8]]) {
   require 0 <= at <= found.size, @is_met_by(found), every other in others { not found.has(other) }
   claim @is_met_by(found[..at] + others + found[at..])
-
-  prove every other in others { @keywords.find(other) is none }
 }

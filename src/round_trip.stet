@@ -71,8 +71,6 @@ proof fn data_decides_points(lines: [[u8]], before: [Point], after: [Point]) {
   header = emsa_text.header(lines)
   offset = header_text.numeral_for(header, "OFFSET") else ""
   step = header_text.numeral_for(header, "XPERCHAN") else ""
-  prove after.size == before.size
-  prove every at, point in before { after[at].count.text == point.count.text }
   prove every at, point in before {
     numeral.same_value(after[at].energy.text, point.energy.text)
   } by {

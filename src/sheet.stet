@@ -113,7 +113,6 @@ pub fn read(text: Str, required: Required) -> Spectrum {
       entry = read_entry(cells) else fail Refusal.bad_line(rows.line, :not_a_header_row)
       row_keywords.push(entry.keyword)
       header.add(entry)
-      proof carrying_one_more(sheet_text.header_lines(all), done - 1)
       continue
     }
 

@@ -3,10 +3,6 @@ part of header
 proof fn label_decides_keyword(line: [u8], rest: [u8]) {
   require header_text.is_valid(line), is_one_line(rest)
   claim is_split_line(header_text.keyword(line), header_text.label(line), rest)
-
-  label = header_text.label(line)
-  prove (label + ":" + rest).find_or_end(':') == label.size
-  prove header_text.label(label + ":" + rest) == label
 }
 
 proof fn padded_keyword_splits(keyword: [u8], padding: Int, rest: [u8]) {
@@ -15,11 +11,7 @@ proof fn padded_keyword_splits(keyword: [u8], padding: Int, rest: [u8]) {
 
   name = keyword + repeated_byte(' ', padding)
   line = "#" + name + ":" + rest
-  prove line.find_or_end(':') == name.size + 1
   prove header_text.label(line) == "#" + name
-  prove (name.find_where(byte => byte == ' ' or byte == '\t' or byte == '-') else name.size)
-    == keyword.size
-  prove header_text.keyword(line) == keyword
 }
 
 proof fn values_of_entries(entries: [Entry], keyword: [u8]) {
@@ -54,14 +46,6 @@ proof fn replacing_a_line(lines: [[u8]], at: Int, line: [u8], name: [u8]) {
 
   prove lines == lines[..at] + [lines[at]] + lines[at + 1..]
   prove lines.with_item_at(at, line) == lines[..at] + [line] + lines[at + 1..]
-  adding_a_line(lines[..at], line, name)
-  adding_a_line(lines[..at], lines[at], name)
-  values_join(lines[..at] + [line], lines[at + 1..], name)
-  values_join(lines[..at] + [lines[at]], lines[at + 1..], name)
-}
-
-proof fn values_join(first: [[u8]], second: [[u8]], name: [u8]) {
-  claim values(first + second, name) == values(first, name) + values(second, name)
 }
 
 proof fn replacing_an_entry(entries: [Entry], at: Int, entry: Entry, value: [u8]) {
@@ -75,7 +59,6 @@ proof fn replacing_an_entry(entries: [Entry], at: Int, entry: Entry, value: [u8]
   word_is_trimmed(value)
   prove after == before.with_item_at(at, entry.bytes())
   prove header_text.keyword(entry.bytes()) == entry.keyword
-  replacing_a_line(before, at, entry.bytes(), entry.keyword)
   prove every other: Text {
     other == entry.keyword or values(after, other) == values(before, other)
   } by {
@@ -95,7 +78,6 @@ proof fn adding_an_entry(entries: [Entry], entry: Entry, value: [u8]) {
   values_of_entries(entries, entry.keyword)
   prove after == before + [entry.bytes()]
   prove header_text.keyword(entry.bytes()) == entry.keyword
-  adding_a_line(before, entry.bytes(), entry.keyword)
   prove every other: Text {
     other == entry.keyword or values(after, other) == values(before, other)
   } by {
@@ -103,11 +85,7 @@ proof fn adding_an_entry(entries: [Entry], entry: Entry, value: [u8]) {
   }
 }
 
-pub proof fn Header.is_all_carried(self) {
-  claim header_text.carried(@lines()) == @lines()
-
-  prove every line in @lines() { is_carried(header_text.keyword(line)) }
-}
+pub proof fn Header.is_all_carried(self) { claim header_text.carried(@lines()) == @lines() }
 
 pub proof fn Header.lines_have_keywords(self) {
   claim every at, entry in @entries { header_text.keyword(@lines()[at]) == entry.keyword }

@@ -42,8 +42,6 @@ proof fn first_energy_and_step_suffice(points: [Point], step: Number?, lines: [[
 
 proof fn small_numerals() {
   claim numeral.is_valid("0") and numeral.is_valid("1") and numeral.whole("1") == 1
-
-  prove numeral.digits("1") == "1" and numeral.scale("1") == 0
 }
 
 proof fn same_other_lines(before: [[u8]], after: [[u8]]) {
@@ -62,11 +60,9 @@ pub proof fn corrections_keep_other_lines(before: Header, after: Header) {
   claim other_lines(after.lines()) == other_lines(before.lines())
 
   size = before.entries.size
-  before.lines_have_keywords()
   after.lines_have_keywords()
   same_other_lines(before.lines(), after.lines()[..size])
   prove other_lines(after.lines()[size..]).size == 0
-  prove after.lines() == after.lines()[..size] + after.lines()[size..]
 }
 
 // A keyword is only added if it was missing, and then it can't have been required.
@@ -81,5 +77,4 @@ pub proof fn corrections_keep_order(before: Header, after: Header, required: Req
   added = now[before.entries.size..after.entries.size]
   prove now == was[..before.entries.size] + added + was[before.entries.size..]
   prove every keyword in added { not was.has(keyword) }
-  required.ignores_others(was, before.entries.size, added)
 }

@@ -23,7 +23,6 @@ proof fn plain_numeral(text: [u8], sign: [u8], whole: [u8], fraction: [u8]) {
 
   prove numeral.exponent_start(text) == text.size
   prove numeral.unsigned(text) == text[sign.size..]
-  prove numeral.unsigned(text).find_or_end('.') == whole.size
 }
 
 spec fn plain_decimal(units: Int, places: Int) -> [u8] {
@@ -44,8 +43,6 @@ proof fn plain_decimal_spells(units: Int, places: Int) {
 
   padded = padded_digits(units, places)
   point = padded.size - places
-  prove padded[..point] + padded[point..] == padded
   plain_numeral(plain_decimal(units, places), sign_of(units), padded[..point], padded[point..])
   zeros_add_nothing(places + 1 - decimal(units.abs()).size, decimal(units.abs()))
-  decimal_back(units.abs())
 }

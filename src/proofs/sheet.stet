@@ -36,10 +36,3 @@ spec fn has_read_points(all: [[[u8]]], done: Int, points: [Point]) -> Bool {
 spec fn unless_empty(row: [[u8]]) -> [[[u8]]] {
   if row.size == 0 { [] } else { [row] }
 }
-
-proof fn carrying_one_more(lines: [[u8]], at: Int) {
-  require 0 <= at < lines.size
-  claim carried(lines[..at + 1])
-    == carried(lines[..at])
-      + if header_text.is_carried(keyword(lines[at])) { [lines[at]] } else { [] }
-}

@@ -31,8 +31,6 @@ proof fn entry_row_reads_back(entry: Entry) {
   claim is_header_row(row)
     and line_in(row) == entry.bytes()
     and keyword(entry.bytes()) == entry.keyword
-
-  header_text.visible_start(row[1])
 }
 
 proof fn point_row_reads_back(point: Point) {
@@ -47,9 +45,6 @@ proof fn point_row_reads_back(point: Point) {
 
 proof fn names_row_reads_back() {
   claim sheet_text.unpadded(names_row()) == names_row() and sheet_text.are_column_names(names_row())
-
-  header_text.visible_start(names_row()[1])
-  prove names_row()[0].trim() == "energy" and names_row()[1].trim() == "count"
 }
 
 proof fn nothing_to_leave_out(rows: [[[u8]]]) {
@@ -73,8 +68,6 @@ proof fn all_rows_read_back(entries: [Entry], points: [Point]) {
       and rows[at][0].starts_with("#")
       and is_header_row(rows[at])
       and line_in(rows[at]) == entries[at].bytes()
-  } by {
-    entry_row_reads_back(entries[at])
   }
 
   prove every at in entries.size + 1..rows.size {
@@ -86,9 +79,7 @@ proof fn all_rows_read_back(entries: [Entry], points: [Point]) {
   }
 
   names_row_reads_back()
-  prove rows[entries.size] == names_row()
   nothing_to_leave_out(rows)
-  prove sheet_text.header_size(rows) == entries.size
 }
 
 proof fn markers_are_not_carried(header: Header, has_start: Bool, has_end: Bool) {
