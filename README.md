@@ -40,15 +40,34 @@ Whatever the list says, an EMSA/MAS file can't be read without DATATYPE, SPECTRU
 Y-only data without OFFSET and XPERCHAN.
 
 ## What's proved and what's tested
-Proved for every input, once its text has been read into numbers and keywords:
-- Each rebuilt energy is exactly the offset plus the step times its position.
-- Y-only is chosen just when all the gaps between energies are equal. The first energy and the step
-  that's found then rebuild every energy exactly.
-- The keyword check passes just when the required keywords are all there and in order. Neither
-  format is accepted without passing it, or with an NPOINTS that differs from the points read.
-- Choosing a layout changes no header line but DATATYPE, OFFSET, XPERCHAN and NCOLUMNS.
-- The output is saved or printed only after the whole conversion has succeeded.
+Proved for every UTF-8 file, which includes plain ASCII, and for every list of required keywords:
+- **A round trip loses nothing.** Starting from either format, what's written is accepted back. It
+  then has the same points in the same order, with each energy's exact value and each count's
+  spelling. The header lines that were read come back byte for byte and in order, apart from
+  DATATYPE, OFFSET, XPERCHAN and NCOLUMNS, which may be corrected or added. No checksum is written.
+- **Counts alone get the right energies.** Each is exactly the header's OFFSET plus its XPERCHAN
+  times that count's position, as those numbers are written.
+- **CSV is written as Y-only just when all its gaps are equal.** DATATYPE is then Y, and the OFFSET
+  and XPERCHAN that are written give back every energy. Otherwise DATATYPE is XY.
+- **A file is accepted just when it should be:** it's well formed, it has the required keywords in
+  order, and any NPOINTS agrees with its data.
 
-Only tested: reading and writing the text of numbers, headers and both formats, and putting the
-right values in a corrected header. So the whole round trip is only tested, on samples, generated and
-damaged files, and 200,000 points. So is saving the output all or nothing, and never over the input.
+Proved of the command, whatever its input:
+- The output is saved or printed only after the whole conversion has succeeded.
+- `--out` is written only after the system has said that it isn't the file named as the input, and
+  no other code writes a file.
+
+These proofs say nothing of a run that stops with a panic or runs out of memory. They judge the code
+by this project's own account of the formats, which hasn't been compared with the EMSA/MAS standard
+or with an instrument's files. That account is in src/numeral.stet, src/header_text.stet,
+src/emsa_text.stet and src/sheet_text.stet, and the round trip is in src/round_trip.stet.
+
+Only tested, on samples, generated and damaged files, and 200,000 points:
+- Files in an 8-bit encoding. They go through the same readers and writers, but decoding and
+  encoding them isn't proved.
+- The standard list of keywords, reading `--required` and the rest of the command line, and passing
+  the input and the converted bytes along unchanged.
+- Which reason is given for a refusal, the reports of corrected values, and the exit codes.
+- The text on the SPECTRUM and ENDOFDATA lines, how many points go on a line, and leaving a header
+  value alone when it's already right.
+- Saving the output all or nothing, and recognizing the input under another name.
