@@ -22,5 +22,24 @@ code=0
 test "$code" = 2
 cmp in.msa "$samples/counts.msa"
 
+# So is the file that standard input is redirected from.
+for arguments in "-o in.msa" "- -o in.msa" "-o link.csv"; do
+  code=0
+  "$PROGRAM" to-csv $arguments < in.msa 2> err || code=$?
+  cmp in.msa "$samples/counts.msa"
+  test "$code" = 2
+  grep -q 'names the input file' err
+done
+
 "$PROGRAM" to-csv in.msa -o out.csv
 cmp out.csv "$samples/counts.csv"
+
+# Any other file is written, whether or not it's there already, and so is a stream.
+echo stale > old.csv
+for target in old.csv new.csv; do
+  "$PROGRAM" to-csv -o "$target" < in.msa
+  cmp "$target" "$samples/counts.csv"
+done
+
+"$PROGRAM" to-csv -o /dev/stdout < in.msa | cmp - "$samples/counts.csv"
+"$PROGRAM" from-csv --required '' -o /dev/null < /dev/null
