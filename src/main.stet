@@ -33,10 +33,13 @@ fn run(direction: Direction, required: Required, options: Options) {
   // A file that's refused produces no output.
   claim before io.save_or_print(_, _) { convert.run returned _ }
 
-  // The file that's named as the input is never overwritten.
+  // The input's file is never overwritten, whether it's named or redirected.
   claim before io.save_or_print(out, _) {
-    if options.file?.path() is some(source) and out is some(target) {
-      io.is_same_file(source, target) returned false
+    if out is some(target) {
+      match options.file?.path() {
+        some(source) => io.is_same_file(source, target) returned false
+        none => is_apart_from_stdin(target)
+      }
     }
   }
 
@@ -52,6 +55,15 @@ fn run(direction: Direction, required: Required, options: Options) {
   }
 
   for change in output.changes { say("{input_name(options)}: {change.message()}") }
+}
+
+// The system has said that standard input is a stream, or that its file isn't the one at this path.
+spec fn is_apart_from_stdin(target: Path) -> Bool {
+  io.open_stdin returned none
+    or io.stat(target) returned none
+    or last io.stat(target) returned some(found)
+      and last io.File.stat returned source
+      and not found.is_same_file(source)
 }
 
 fn required_keywords(options: Options) -> Required {
