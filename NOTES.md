@@ -19,7 +19,8 @@
 4. A file is refused if a required keyword is missing or out of order.
 5. A file is refused if its declared point count disagrees with its data.
 6. Optional keywords come through untouched and in order, and checksums don't come through.
-7. A refused file produces no output, and `--out` never overwrites the file named as the input.
+7. A refused file produces no output, and `--out` never overwrites the input's file, whether that's
+   named or given with `<`.
 
 ## Other rules
 - Keywords match in any case, and without a unit such as `-kV`. A user-defined `##NAME` isn't `#NAME`.
@@ -42,4 +43,5 @@
 - An EMSA/MAS file may end its lines with CR LF, LF or CR, and is written with CR LF. A CSV may use
   CR LF or LF, and is written with LF. Blank lines, a header line's indent and a byte-order mark are dropped.
 - Header text keeps its bytes, whether it's UTF-8 or an 8-bit encoding.
-- `--out` replaces an existing file.
+- `--out` replaces an existing file. That can be the input's if standard input doesn't show where
+  it's from: a pipe, a file that's partly read already, or one that's opened with `<>`.

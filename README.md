@@ -54,8 +54,8 @@ Proved for every UTF-8 file, which includes plain ASCII, and for every list of r
 
 Proved of the command, whatever its input:
 - The output is saved or printed only after the whole conversion has succeeded.
-- `--out` is written only after the system has said that it isn't the file named as the input, and
-  no other code writes a file.
+- `--out` is written only after the system has said that it isn't the input's file, whether that's
+  named or given with `<`. No other code writes a file. Input from a pipe can't be traced to a file.
 
 These proofs say nothing of a run that stops with a panic or runs out of memory. They judge the code
 by this project's own account of the formats, which hasn't been compared with the EMSA/MAS standard

@@ -25,6 +25,30 @@ Options is cli.Cli {
 
 type Failure = refused(Refusal) | unreadable(io.Error) | unwritable(io.Error) | output_is_input
 
+// Standard input is a file after `< FILE`, and a stream if it's a pipe or a terminal.
+type Input = named(Path) | redirected(io.File) | stream
+
+fn Input.open(path: Path?) -> Input {
+  if path is some(named) { return :named(named) }
+  if io.open_stdin() is some(file) { :redirected(file) } else { :stream }
+}
+
+fn Input.read_all(self) -> List<u8> {
+  match self {
+    :named(path) => io.reader(path).read_all()
+    :redirected(file) => file.read_all()
+    :stream => io.stdin().read_all()
+  }
+}
+
+fn Input.is_at(self, target: Path) -> Bool {
+  match self {
+    :named(path) => io.is_same_file(path, target)
+    :redirected(file) => io.stat(target) is some(found) and found.is_same_file(file.stat())
+    :stream => false
+  }
+}
+
 // `run` is the only way to an output, so its claims cover the whole program.
 claim never uses files except [files.read, io.save_or_print]
 claim never uses io.save_or_print except [run]
@@ -43,13 +67,14 @@ fn run(direction: Direction, required: Required, options: Options) {
     }
   }
 
-  input = io.reader_or_stdin(options.file?.path()).read_all() catch e { fail Failure.unreadable(e) }
-  if options.file?.path() is some(source) and options.out?.path() is some(target) {
-    is_same = io.is_same_file(source, target) catch e { fail Failure.unwritable(e) }
+  input = Input.open(options.file?.path()) catch e { fail Failure.unreadable(e) }
+  bytes = input.read_all() catch e { fail Failure.unreadable(e) }
+  if options.out?.path() is some(target) {
+    is_same = input.is_at(target) catch e { fail Failure.unwritable(e) }
     if is_same { fail Failure.output_is_input }
   }
 
-  output = convert.run(direction, input, required) catch e { fail Failure.refused(e) }
+  output = convert.run(direction, bytes, required) catch e { fail Failure.refused(e) }
   io.save_or_print(options.out?.path(), add => add(output.bytes)) catch e {
     fail Failure.unwritable(e)
   }
