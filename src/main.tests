@@ -88,6 +88,18 @@ test "a CSV's order is checked as its rows have it" with scenarios {
   })
 }
 
+test "an optional line that begins with the word spectrum is carried along" with scenarios {
+  with_tool(() => {
+    sheet = counts_csv.replace("#BEAMKV", "#Spectrum ID,: 42\n#BEAMKV")
+    file = counts_msa.replace("#BEAMKV", "#Spectrum ID: 42\r\n#BEAMKV")
+    with_own_start = sheet.replace("energy,count", "#SPECTRUM    ,: go\nenergy,count")
+    expect run_command("from-csv", input: with_own_start)
+      == CommandResult { stdout: file.replace("Spectral Data Starts Here", "go") }
+    expect run_command("from-csv", input: sheet) == CommandResult { stdout: file }
+    expect run_command("to-csv", input: file) == CommandResult { stdout: sheet }
+  })
+}
+
 test "the user's keywords and order replace the standard ones" with scenarios {
   with_tool(() => {
     short = "#OFFSET: 1\r\n#XPERCHAN: 2\r\n#DATATYPE: Y\r\n#SPECTRUM:\r\n7,\r\n#ENDOFDATA:\r\n"
