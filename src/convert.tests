@@ -102,6 +102,47 @@ test "optional lines come back byte for byte, in any encoding" (values: List<Lis
   expect from_csv(to_csv(file)) == file
 }
 
+table Word    | text: Str {
+  spectrum    | "SPECTRUM"
+  lower_start | "Spectrum"
+  end         | "ENDOFDATA"
+  lower_end   | "endofdata"
+  comment     | "COMMENT"
+  own         | "#SPECTRUM"
+  digit       | "2"
+}
+
+table Joint | text: Str {
+  space     | " "
+  tab       | "\t"
+  dash      | "-"
+  unit      | "   -"
+  nothing   | ""
+}
+
+// The proofs take it from `header_text.keyword` which lines are optional. This doesn't.
+test "a line with a name of several words stays in its place, in both formats" (
+  names: List<(Word, Joint, Word)>,
+  has_own_markers: Bool,
+) {
+  var file = "#DATATYPE: XY\r\n", sheet = "#DATATYPE,: XY\n"
+  for at, (first, joint, second) in names {
+    label = "#{first.text}{joint.text}{second.text}"
+    file.add("{label}: {at}\r\n")
+    sheet.add("{label},: {at}\n")
+  }
+
+  (start, end) = if has_own_markers { ("go", "stop") } else { ("Spectral Data Starts Here", "") }
+  file.add("#SPECTRUM    : {start}\r\n1, 5\r\n2, 6\r\n4, 7\r\n#ENDOFDATA   : {end}\r\n")
+  if has_own_markers {
+    sheet.add("#SPECTRUM    ,: {start}\n#ENDOFDATA   ,: {end}\n")
+  }
+
+  sheet.add("energy,count\n1,5\n2,6\n4,7\n")
+  expect from_csv(sheet) == file
+  expect to_csv(file) == sheet
+}
+
 test "a micro sign stays in its own encoding" {
   micro: List<u8> = if each(true, false) { [0xB5] } else { [0xC2, 0xB5] }
   file = concat(["#SPOT: 2 ", micro, "m\n#DATATYPE: XY\n#SPECTRUM:\n#ENDOFDATA:\n"])
