@@ -24,6 +24,7 @@
 
 ## Other rules
 - Keywords match in any case, and without a unit such as `-kV`. A user-defined `##NAME` isn't `#NAME`.
+- SPECTRUM and ENDOFDATA have no unit, so a line such as `#Spectrum ID` is an optional one.
 - Only the required keywords' order among themselves counts. Others may come between them.
 - In a CSV, the SPECTRUM and ENDOFDATA rows may be left out, even if they're required, and the last
   of each is the one that's kept. A required one has to be in order both where its row is and at the

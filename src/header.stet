@@ -32,8 +32,13 @@ pub spec fn Entry.bytes(self) -> [u8] { @label + ":" + @rest }
 
 // Returns the keyword in a name such as "BeamKV -kV", which has lost its first #.
 pub fn keyword_of(name: Str) -> Text {
-  name[..(name.find_in(keyword_ends) else name.size)].upper_ascii()
+  word = name[..(name.find_in(keyword_ends) else name.size)].upper_ascii()
+
+  // The lines around the data have no unit, so "Spectrum ID" is a keyword of its own.
+  if is_marker(word) { name.trim().upper_ascii() } else { word }
 }
+
+fn is_marker(keyword: Str) -> Bool { keyword == "SPECTRUM" or keyword == "ENDOFDATA" }
 
 // Returns none unless the text is one line of the form "#KEYWORD : value".
 pub fn Entry.parse(line: Str) -> Entry? {
@@ -49,7 +54,7 @@ pub fn Entry.parse(line: Str) -> Entry? {
   if keyword.is_empty() { return none }
 
   // The lines around the data have no value to speak of, so some programs leave out the colon.
-  if rest is none and keyword != "SPECTRUM" and keyword != "ENDOFDATA" { return none }
+  if rest is none and not is_marker(keyword) { return none }
   proof label_decides_keyword(line, rest else "")
   Entry { keyword, label, rest: rest else "" }
 }

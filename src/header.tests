@@ -17,6 +17,10 @@ test keyword_in {
   "#THICKNESS-nm: 50."    => "THICKNESS"
   "##OFFSET     : 3"      => "#OFFSET"
   "#ENDOFDATA"            => "ENDOFDATA"
+  "#Spectrum\t   : go"    => "SPECTRUM"
+  "#Spectrum ID : 42"     => "SPECTRUM ID"
+  "#Spectrum of grain 4"  => none
+  "#XPOSITION mm: 0.5"    => "XPOSITION"
   "#TITLE NiO"            => none
   "TITLE : NiO"           => none
   "# : NiO"               => none

@@ -33,12 +33,14 @@ pub spec fn label(line: [u8]) -> [u8] { line.cut(':').0 }
 
 pub spec fn rest(line: [u8]) -> [u8] { line.cut(':').1 else "" }
 
-// The keyword follows the #, and stops at a space, a unit or the colon.
+// The keyword follows the #, and stops at a space, a unit or the colon. A marker has no unit, so a
+// name that only begins with one is a keyword as a whole.
 pub spec fn keyword(line: [u8]) -> [u8] {
   opaque
   name = label(line).strip_prefix("#") else ""
   end = name.find_where(byte => byte == ' ' or byte == '\t' or byte == '-') else name.size
-  name[..end].map(byte => byte.upper_ascii())
+  word = name[..end].map(byte => byte.upper_ascii())
+  if is_marker(word) { name.trim().map(byte => byte.upper_ascii()) } else { word }
 }
 
 // The lines just before and just after the data.
