@@ -52,6 +52,7 @@ fn Input.is_at(self, target: Path) -> Bool {
 // `run` is the only way to an output, so its claims cover the whole program.
 claim never uses files except [files.read, io.save_or_print]
 claim never uses io.save_or_print except [run]
+claim never uses Stdout except [io.save_or_print, cli.read, cli.report]  // The last two give help.
 
 fn run(direction: Direction, required: Required, options: Options) {
   // A file that's refused produces no output.
