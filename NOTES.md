@@ -10,7 +10,18 @@
   neither verified nor carried along, since it would be wrong for the rewritten file.
 - **Should a CSV with no header be converted?** It's refused for its missing keywords, as any file
   is, and no date, owner or units are made up. With `--required ''` it's converted, and gets just the
-  keywords that its data can't be read without.
+  keywords that its data can't be read without. Added keywords aren't reported, and with fewer than
+  two points a missing XPERCHAN becomes 1.
+- **Should a CSV that doesn't end with a line break be refused?** It's accepted, as CSV allows. So one
+  that's cut off inside its last count, with 503 left of 5034, converts with no warning. Refusing it
+  would catch that, and also turn away some CSVs that were typed by hand.
+- **Is every word after a keyword a unit?** It's taken as one, so that `#OFFSET eV` is OFFSET. But so is
+  `#OFFSET VOLTAGE`, which gives the energies if there's no other OFFSET. A late `#TIME ZONE` is
+  refused as a TIME that's out of order, `#CHECKSUM TYPE` is left out, and `##ALPHA-1` can only be
+  required as `##ALPHA`. The alternative is a list of known units.
+- **Should units that disagree be refused?** No unit is read or converted. A column named
+  `Energy (keV)` is accepted under an XUNITS of eV, and a corrected `#XPERCHAN -eV` keeps its label
+  even if the energies are in keV. CHOFFSET is carried along untouched when OFFSET is corrected.
 
 ## Rules that must always hold
 1. A round trip never changes, drops or reorders an energy or a count.
@@ -42,7 +53,9 @@
 - Fewer than three points are evenly spaced, and so are falling or identical energies with equal gaps.
 - A CSV's `energy,count` row may be left out, and its names need only start with those words.
 - An EMSA/MAS file may end its lines with CR LF, LF or CR, and is written with CR LF. A CSV may use
-  CR LF or LF, and is written with LF. Blank lines, a header line's indent and a byte-order mark are dropped.
-- Header text keeps its bytes, whether it's UTF-8 or an 8-bit encoding.
+  CR LF or LF, and is written with LF. Blank lines and a byte-order mark are dropped.
+- A header line's indent is dropped in an EMSA/MAS file, and refused in a CSV.
+- Header text keeps its bytes, whether it's UTF-8 or an 8-bit encoding. UTF-16 is refused, as a
+  missing keyword or a bad number.
 - `--out` replaces an existing file. That can be the input's if standard input doesn't show where
   it's from: a pipe, a file that's partly read already, or one that's opened with `<>`.

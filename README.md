@@ -14,7 +14,8 @@ refused, 2 for a wrong command line or an unreadable file, and 3 if the output c
 
 ## The CSV
 The header travels at the top, with each line split just before its colon. Analysis tools can skip
-those rows as `#` comments, and the colon keeps a spreadsheet from reformatting the values.
+those rows as `#` comments, unless a keyword has a comma or a quote in it and so has to be quoted.
+The colon keeps a spreadsheet from reformatting the values.
 [samples/counts.csv](samples/counts.csv) is a whole example, to copy a header from.
 
     #TITLE       ,": Nickel oxide, grain 4"
