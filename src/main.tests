@@ -100,6 +100,62 @@ test "an optional line that begins with the word spectrum is carried along" with
   })
 }
 
+// The three channels around nickel's peak.
+const nickel_header = """
+  #FORMAT      : EMSA/MAS Spectral Data File
+  #VERSION     : 1.0
+  #TITLE       : NiO
+  #DATE        : 06-JAN-2027
+  #TIME        : 12:00
+  #OWNER       : Lab
+  #NPOINTS     : 3.
+  #NCOLUMNS    : 1.
+  #XUNITS      : eV
+  #YUNITS      : counts
+  #DATATYPE    : Y
+  #XPERCHAN    : 10.
+  #OFFSET      : 7460.
+  """
+
+fn nickel_with_offset(lines: Str) -> Text { nickel_header.replace("#OFFSET      : 7460.", lines) }
+
+fn nickel_msa(header: Str) -> Text {
+  "{header}\n#SPECTRUM    : Spectral Data Starts Here\n12,\n5034,\n503,\n#ENDOFDATA   : \n"
+}
+
+fn nickel_csv(header: Str, rows: Str = "energy,count\n7460,12\n7470,5034\n7480,503\n") -> Text {
+  header.lines().map(line => line.replace_first(":", ",:") + "\n").join("") + rows
+}
+
+test "OFFSET VOLTAGE doesn't stand in for a missing OFFSET" with scenarios {
+  with_tool(() => {
+    file = nickel_msa(nickel_with_offset("#OFFSET VOLTAGE: 3"))
+    expect run_command(each("to-csv", "to-csv --required ''"), input: file)
+      == refused("required keyword #OFFSET is missing")
+  })
+}
+
+test "optional lines that begin with another keyword are carried along" with scenarios {
+  optional = "#OFFSET VOLTAGE -keV: 3\n#TIME ZONE   : UTC\n#CHECKSUM TYPE: none\n#XPOSITION mm: 1.5"
+  offset = each("#OFFSET (eV) : 7460.", "#OFFSET eV   : 7460.")
+  header = nickel_with_offset("{offset}\n{optional}")
+  with_tool(() => {
+    expect run_command("to-csv", input: nickel_msa(header))
+      == CommandResult { stdout: nickel_csv(header) }
+    expect run_command("from-csv -r 'OFFSET,time zone,XPOSITION'", input: nickel_csv(header))
+      == CommandResult { stdout: nickel_msa(header).replace("\n", "\r\n") }
+  })
+}
+
+test "--required takes a keyword of several words, but not a unit" with scenarios {
+  with_tool(() => {
+    file = nickel_msa(nickel_header)
+    expect run_command("to-csv --required 'TIME ZONE'", input: file)
+      == refused("required keyword #TIME ZONE is missing")
+    expect run_command("to-csv --required 'OFFSET eV'", input: file).exit_code == 2
+  })
+}
+
 test "the user's keywords and order replace the standard ones" with scenarios {
   with_tool(() => {
     short = "#OFFSET: 1\r\n#XPERCHAN: 2\r\n#DATATYPE: Y\r\n#SPECTRUM:\r\n7,\r\n#ENDOFDATA:\r\n"
