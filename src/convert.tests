@@ -154,6 +154,64 @@ test "a micro sign stays in its own encoding" {
 const counts_msa: [u8] = embed "../samples/counts.msa"
 const pairs_msa: [u8] = embed "../samples/pairs.msa"
 
+const counts_csv: Str = embed "../samples/counts.csv"
+
+// None of these is a unit that can do without a dash.
+table Extra | text: Str {
+  voltage   | "VOLTAGE"
+  digit     | "2"
+  near_unit | "meV"
+  two_units | "eV/ch"
+  unclosed  | "(eV"
+  square    | "[eV]"
+  buried    | "eV max"
+}
+
+table Suffix | text: Str {
+  nothing    | ""
+  padding    | " \t "
+  dashed     | "-x"
+  long       | "   -keV per channel"
+  bare       | " keV"
+  bracketed  | "\t(MM) "
+}
+
+// Puts a line before the one at this position.
+fn with_line(text: Str, at: Int, line: Str, ending: Str) -> Text {
+  var lines = text.lines()
+  lines.insert(at, line)
+  lines.join(ending) + ending
+}
+
+test "a longer name never stands in for the keyword that it begins with" (
+  choice: u8,
+  has_tab: Bool,
+  extra: Extra,
+  suffix: Suffix,
+  position: u8,
+) {
+  standard = Required.standard()
+  keywords = standard.keywords + ["SPECTRUM", "ENDOFDATA", "CHECKSUM", "CRC32C"]
+  keyword = keywords[Int(choice) % keywords.size]
+  label = "#{keyword}{if has_tab { "\t" } else { " " }}{extra.text}{suffix.text}"
+
+  // Beside the real line, it comes through untouched and changes nothing else.
+  at = Int(position) % (standard.keywords.size + 1)
+  file = with_line(counts_msa.utf8_lossy(), at, "{label}: 3", "\r\n")
+  sheet = with_line(counts_csv, at, "{label},: 3", "\n")
+  expect run(:to_csv, file, standard).bytes == sheet
+  expect run(:from_csv, sheet, standard).bytes == file
+
+  // In place of the real line, it leaves that keyword missing.
+  if not standard.keywords.has(keyword) { return }
+  real = "#{keyword}".pad_end(13)
+  missing = Refusal.missing_keywords([keyword])
+  expect run(:to_csv, file.replace("{real}:", "#OTHER:"), standard) fails Refusal(reason)
+    and reason == missing
+  expect run(:from_csv, sheet.replace("{real},", "#OTHER,"), standard) fails Refusal(reason)
+    and reason == missing
+}
+
 // Changes one byte of a sample, or deletes it.
 test "a damaged file is refused, or else its points survive a round trip" (
   is_pairs: Bool,

@@ -47,6 +47,9 @@ pub fn Entry.parse(line: Str) -> Entry? {
     entry.keyword == header_text.keyword(line) and (entry.bytes() == line or not line.has(':'))
   }
 
+  // No line stands in for a keyword that isn't its own name.
+  claim if result is some(entry) { header_text.spells(entry.label, entry.keyword) }
+
   if line.has('\n') or line.has('\r') { return none }
   (label, rest) = line.cut(':')
   keyword = keyword_of(try label.strip_prefix("#"))

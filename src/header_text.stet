@@ -43,6 +43,21 @@ pub spec fn keyword(line: [u8]) -> [u8] {
   if is_marker(word) { name.trim().map(byte => byte.upper_ascii()) } else { word }
 }
 
+// The label is # and this keyword, in any case, followed by nothing but blanks and a unit.
+pub spec fn spells(label: [u8], keyword: [u8]) -> Bool {
+  opaque
+  name = (label.strip_prefix("#") else "").map(byte => byte.upper_ascii())
+  name.strip_prefix(keyword) is some(after)
+    and (after.trim().size == 0 or after.trim().starts_with("-") or is_unit(after.trim()))
+}
+
+// The units that need no dash, in capitals. Each may be in round brackets.
+spec fn is_unit(word: [u8]) -> Bool {
+  opaque
+  symbols: [[u8]] = ["EV", "KEV", "KV", "NA", "UA", "S", "MS", "NM", "UM", "MM", "CM", "DG", "MR"]
+  any symbol in symbols { word == symbol or word == "(" + symbol + ")" }
+}
+
 // The lines just before and just after the data.
 pub spec fn is_marker(name: [u8]) -> Bool { name == "SPECTRUM" or name == "ENDOFDATA" }
 
