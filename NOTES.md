@@ -15,10 +15,6 @@
 - **Should a CSV that doesn't end with a line break be refused?** It's accepted, as CSV allows. So one
   that's cut off inside its last count, with 503 left of 5034, converts with no warning. Refusing it
   would catch that, and also turn away some CSVs that were typed by hand.
-- **Is every word after a keyword a unit?** It's taken as one, so that `#OFFSET eV` is OFFSET. But so is
-  `#OFFSET VOLTAGE`, which gives the energies if there's no other OFFSET. A late `#TIME ZONE` is
-  refused as a TIME that's out of order, `#CHECKSUM TYPE` is left out, and `##ALPHA-1` can only be
-  required as `##ALPHA`. The alternative is a list of known units.
 - **Should units that disagree be refused?** No unit is read or converted. A column named
   `Energy (keV)` is accepted under an XUNITS of eV, and a corrected `#XPERCHAN -eV` keeps its label
   even if the energies are in keV. CHOFFSET is carried along untouched when OFFSET is corrected.
@@ -29,13 +25,15 @@
 3. CSV is written back as Y-only just when its energies are evenly spaced.
 4. A file is refused if a required keyword is missing or out of order.
 5. A file is refused if its declared point count disagrees with its data.
-6. Optional keywords come through untouched and in order, and checksums don't come through.
+6. An optional line never stands in for another keyword. Optional lines come through untouched and
+   in order, and checksums don't come through.
 7. A refused file produces no output, and `--out` never overwrites the input's file, whether that's
    named or given with `<`.
 
 ## Other rules
-- Keywords match in any case, and without a unit such as `-kV`. A user-defined `##NAME` isn't `#NAME`.
-- SPECTRUM and ENDOFDATA have no unit, so a line such as `#Spectrum ID` is an optional one.
+- A user-defined `##NAME` isn't `#NAME`, and a name starts right after its `#`.
+- The blanks inside a keyword count, so `TIME  ZONE` with two spaces isn't `TIME ZONE`.
+- A name has one unit at most, so `#OFFSET eV -x` is the optional keyword OFFSET EV.
 - Only the required keywords' order among themselves counts. Others may come between them.
 - In a CSV, the SPECTRUM and ENDOFDATA rows may be left out, even if they're required, and the last
   of each is the one that's kept. A required one has to be in order both where its row is and at the

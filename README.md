@@ -40,6 +40,18 @@ keywords in this order. `--required` replaces the list, and `--required ''` empt
 Whatever the list says, an EMSA/MAS file can't be read without DATATYPE, SPECTRUM and ENDOFDATA, nor
 Y-only data without OFFSET and XPERCHAN.
 
+## Keywords and units
+A keyword is a line's whole name, in any case, less its unit and the blanks around it. The unit is
+everything from the first dash on. In a name with no dash, it's a last word, after a space or a tab,
+that's one of these, in any case, bare or in round brackets:
+
+    eV keV kV nA uA s ms nm um mm cm dg mR
+
+So `#OFFSET -eV`, `#OFFSET eV` and `#OFFSET (eV)` are all OFFSET, while `#OFFSET VOLTAGE -kV` is the
+optional keyword OFFSET VOLTAGE. A dash always starts a unit, so `##ALPHA-1` is the keyword `##ALPHA`.
+SPECTRUM and ENDOFDATA have no unit. `--required` takes keywords of several words, such as
+`TIME ZONE`, but no units.
+
 ## What's proved and what's tested
 Proved for every UTF-8 file, which includes plain ASCII, and for every list of required keywords:
 - **A round trip loses nothing.** Starting from either format, what's written is accepted back. It

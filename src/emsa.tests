@@ -31,6 +31,11 @@ test "a checksum or a Ctrl-Z may follow the data" {
   expect outcome(counts_only + each("\n#CHECKSUM    : 1234\n\n", "\n\u{1a}")) == three_points
 }
 
+test "a line that only begins with the word checksum may not follow the data" {
+  expect outcome(counts_only + "\n#CHECKSUM TYPE: none")
+    == "line 10: only a checksum may follow #ENDOFDATA"
+}
+
 test pairs {
   "1.5, 10\n2, 20,\n9\t30" => "1.5=10 2=20 9=30"
   "1,10, 2,20\n3 30 4 40"  => "1=10 2=20 3=30 4=40"

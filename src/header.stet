@@ -6,7 +6,12 @@ import ./refusal { Refusal }
 
 // The standard puts the colon in column 14.
 const label_width = 13
-const keyword_ends = ascii_set(" \t-")
+const blanks = ascii_set(" \t")
+
+// The units that need no dash before them, in capitals.
+const units: List<Text> = [
+  "EV", "KEV", "KV", "NA", "UA", "S", "MS", "NM", "UM", "MM", "CM", "DG", "MR",
+]
 
 // One line, such as "#BEAMKV   -kV: 120.0".
 pub type Entry {
@@ -30,12 +35,32 @@ pub spec fn is_split_line(keyword: [u8], label: [u8], rest: [u8]) -> Bool {
 
 pub spec fn Entry.bytes(self) -> [u8] { @label + ":" + @rest }
 
-// Returns the keyword in a name such as "BeamKV -kV", which has lost its first #.
+// Returns the keyword in a name such as "BeamKV -kV", which has lost its first #. It's empty unless
+// the name starts right there.
 pub fn keyword_of(name: Str) -> Text {
-  word = name[..(name.find_in(keyword_ends) else name.size)].upper_ascii()
+  claim result == header_text.keyword_of(name)
 
-  // The lines around the data have no unit, so "Spectrum ID" is a keyword of its own.
-  if is_marker(word) { name.trim().upper_ascii() } else { word }
+  if name.first_bytes(1) is " " | "\t" { return "" }
+  whole = name.upper_ascii().trim_end()
+  keyword = whole[..unit_start(whole)].trim_end()
+
+  // The lines around the data have no unit, so "Spectrum-2" is a keyword of its own.
+  if is_marker(keyword) { whole } else { keyword }
+}
+
+// Returns the name's size if it has no unit.
+fn unit_start(name: Str) -> Int {
+  claim result == header_text.unit_start(name)
+
+  if name.find('-') is some(dash) { return dash }
+  blank = name.bytes.find_last_where(byte => blanks.has(byte)) else return name.size
+  if is_unit(name[blank + 1..]) { blank } else { name.size }
+}
+
+fn is_unit(word: Str) -> Bool {
+  claim result == header_text.is_unit(word)
+
+  units.has(word.strip_prefix("(")?.strip_suffix(")") else word)
 }
 
 fn is_marker(keyword: Str) -> Bool { keyword == "SPECTRUM" or keyword == "ENDOFDATA" }
@@ -59,6 +84,7 @@ pub fn Entry.parse(line: Str) -> Entry? {
   // The lines around the data have no value to speak of, so some programs leave out the colon.
   if rest is none and not is_marker(keyword) { return none }
   proof label_decides_keyword(line, rest else "")
+  proof label_spells_keyword(label)
   Entry { keyword, label, rest: rest else "" }
 }
 

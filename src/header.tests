@@ -11,22 +11,49 @@ pub fn of(lines: [Str]) -> Header {
 fn keyword_in(line: Str) -> Text? { Entry.parse(line)?.keyword }
 
 test keyword_in {
-  "#TITLE       : NiO"    => "TITLE"
-  "#title:NiO"            => "TITLE"
-  "#BEAMKV   -kV: 120.0"  => "BEAMKV"
-  "#THICKNESS-nm: 50."    => "THICKNESS"
-  "##OFFSET     : 3"      => "#OFFSET"
-  "#ENDOFDATA"            => "ENDOFDATA"
-  "#Spectrum\t   : go"    => "SPECTRUM"
-  "#Spectrum ID : 42"     => "SPECTRUM ID"
-  "#Spectrum of grain 4"  => none
-  "#XPOSITION mm: 0.5"    => "XPOSITION"
-  "#TITLE NiO"            => none
-  "TITLE : NiO"           => none
-  "# : NiO"               => none
-  "#TITLE : a\n#DATE : b" => none
-  "#TITLE : a\rb"         => none
-  ""                      => none
+  "#TITLE       : NiO"     => "TITLE"
+  "#title:NiO"             => "TITLE"
+  "#BEAMKV   -kV: 120.0"   => "BEAMKV"
+  "#THICKNESS-nm: 50."     => "THICKNESS"
+  "##OFFSET     : 3"       => "#OFFSET"
+  "#ENDOFDATA"             => "ENDOFDATA"
+  "#Spectrum\t   : go"     => "SPECTRUM"
+  "#Spectrum ID : 42"      => "SPECTRUM ID"
+  "#Spectrum of grain 4"   => none
+  "#XPOSITION mm: 0.5"     => "XPOSITION"
+  "#OFFSET (eV) : 1"       => "OFFSET"
+  "#offset \tKEV\t : 1"    => "OFFSET"
+  "#OFFSET VOLTAGE: 3"     => "OFFSET VOLTAGE"
+  "#OFFSET VOLTAGE -kV: 3" => "OFFSET VOLTAGE"
+  "#OFFSET VOLTAGE kV: 3"  => "OFFSET VOLTAGE"
+  "#OFFSET mm eV: 3"       => "OFFSET MM"
+  "#OFFSET eV -x: 3"       => "OFFSET EV"
+  "#OFFSET(eV): 3"         => "OFFSET(EV)"
+  "#OFFSET ((eV)): 3"      => "OFFSET ((EV))"
+  "#OFFSET eV): 3"         => "OFFSET EV)"
+  "#Time  Zone  : UTC"     => "TIME  ZONE"
+  "#eV : 3"                => "EV"
+  "##ALPHA-1 : 3"          => "#ALPHA"
+  "#SPECTRUM eV : 3"       => "SPECTRUM EV"
+  "#ENDOFDATA -x : 3"      => "ENDOFDATA -X"
+  "#Spectrum ID -x : 3"    => "SPECTRUM ID"
+  "# OFFSET : 3"           => none
+  "#\tOFFSET : 3"          => none
+  "#-kV : 3"               => none
+  "#TITLE NiO"             => none
+  "TITLE : NiO"            => none
+  "# : NiO"                => none
+  "#TITLE : a\n#DATE : b"  => none
+  "#TITLE : a\rb"          => none
+  ""                       => none
+}
+
+test "each known unit can do without a dash, in any case, bare or in brackets" {
+  unit = each("eV keV kV nA uA s ms nm um mm cm dg mR".words().list())
+  cased = each(Text(unit), unit.upper_ascii(), unit.lower_ascii())
+  word = each(cased, "({cased})")
+  expect keyword_in("#A{each(" ", "\t")}{word}: 1") == "A"
+  expect keyword_in("#A{word}: 1") == "A{word}".upper_ascii()
 }
 
 test "a line is kept as it was written" {

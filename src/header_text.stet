@@ -1,6 +1,8 @@
 // What header lines mean, in either format. Only claims use this, to judge the code.
 import ./numeral
 
+pub const spaces = ascii_set(" \t\n\r\u{c}")
+
 pub spec fn is_valid(line: [u8]) -> Bool {
   is_one_line(line)
     and line.starts_with("#")
@@ -33,14 +35,32 @@ pub spec fn label(line: [u8]) -> [u8] { line.cut(':').0 }
 
 pub spec fn rest(line: [u8]) -> [u8] { line.cut(':').1 else "" }
 
-// The keyword follows the #, and stops at a space, a unit or the colon. A marker has no unit, so a
-// name that only begins with one is a keyword as a whole.
 pub spec fn keyword(line: [u8]) -> [u8] {
   opaque
-  name = label(line).strip_prefix("#") else ""
-  end = name.find_where(byte => byte == ' ' or byte == '\t' or byte == '-') else name.size
-  word = name[..end].map(byte => byte.upper_ascii())
-  if is_marker(word) { name.trim().map(byte => byte.upper_ascii()) } else { word }
+  keyword_of(label(line).strip_prefix("#") else "")
+}
+
+// A keyword is the whole name, less its unit and the blanks around that. A name can't start with a
+// blank. A marker has no unit, so a name that only begins with one is a keyword as a whole.
+pub spec fn keyword_of(name: [u8]) -> [u8] {
+  opaque
+  if name.starts_with(" ") or name.starts_with("\t") { return "" }
+  whole = name.map(byte => byte.upper_ascii()).trim_end_chars(spaces)
+  bare = whole[..unit_start(whole)].trim_end_chars(spaces)
+  if is_marker(bare) { whole } else { bare }
+}
+
+// The unit is everything from the first dash on, or else a last word that's a known unit.
+pub spec fn unit_start(name: [u8]) -> Int {
+  opaque
+
+  claim 0 <= result <= name.size
+
+  match (name.find('-'), name.find_last_where(byte => byte == ' ' or byte == '\t')) {
+    (some(dash), _) => dash
+    (none, some(blank)) if is_unit(name[blank + 1..]) => blank
+    else => name.size
+  }
 }
 
 // The label is # and this keyword, in any case, followed by nothing but blanks and a unit.
@@ -52,7 +72,7 @@ pub spec fn spells(label: [u8], keyword: [u8]) -> Bool {
 }
 
 // The units that need no dash, in capitals. Each may be in round brackets.
-spec fn is_unit(word: [u8]) -> Bool {
+pub spec fn is_unit(word: [u8]) -> Bool {
   opaque
   symbols: [[u8]] = ["EV", "KEV", "KV", "NA", "UA", "S", "MS", "NM", "UM", "MM", "CM", "DG", "MR"]
   any symbol in symbols { word == symbol or word == "(" + symbol + ")" }

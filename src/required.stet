@@ -20,7 +20,7 @@ pub table ListFault | message: LogLine {
   checksum          | "--required can't list a checksum, since checksums are left out"
 }
 
-// Reads a list such as "FORMAT, #title, ##STAGE". A blank list requires nothing.
+// Reads a list such as "FORMAT, #time zone, ##STAGE". A blank list requires nothing.
 pub fn Required.parse(list: Str) -> Required {
   var keywords = List<Text>()
   if list.is_blank() { return Required { keywords } }

@@ -5,6 +5,37 @@ proof fn label_decides_keyword(line: [u8], rest: [u8]) {
   claim is_split_line(header_text.keyword(line), header_text.label(line), rest)
 }
 
+proof fn label_spells_keyword(label: [u8]) {
+  spec name = label.strip_prefix("#") else ""
+
+  require header_text.keyword_of(name).size > 0
+
+  claim header_text.spells(label, header_text.keyword_of(name))
+
+  upper = name.map(byte => byte.upper_ascii())
+  whole = upper.trim_end_chars(header_text.spaces)
+  start = header_text.unit_start(whole)
+  size = header_text.keyword_of(name).size
+  prove upper.strip_prefix(header_text.keyword_of(name)) == upper[size..]
+  if size == whole.size {
+    trimmed_to(upper[size..], 0, 0)
+  } else if whole[start] == '-' {
+    trimmed_to(upper[size..], start - size, whole.size - size)
+  } else {
+    prove header_text.is_unit(whole[start + 1..]) and whole[start + 1] > ' '
+    trimmed_to(upper[size..], start + 1 - size, whole.size - size)
+    prove upper[size..].trim() == whole[start + 1..]
+  }
+}
+
+proof fn trimmed_to(text: [u8], start: Int, end: Int) {
+  require 0 <= start <= end <= text.size
+  require every at, byte in text { start <= at < end or header_text.spaces.has(byte) }
+  require start == end
+    or not header_text.spaces.has(text[start]) and not header_text.spaces.has(text[end - 1])
+  claim text.trim() == text[start..end]
+}
+
 proof fn padded_keyword_splits(keyword: [u8], padding: Int, rest: [u8]) {
   require is_plain(keyword), is_one_line(rest)
   claim is_split_line(keyword, "#" + keyword + repeated_byte(' ', padding), rest)
