@@ -156,6 +156,47 @@ test "--required takes a keyword of several words, but not a unit" with scenario
   })
 }
 
+const kev_rows = "7.46,12\n7.47,5034\n7.48,503\n"
+
+test "a column in keV is refused under a header in eV" with scenarios {
+  with_tool(() => {
+    sheet = nickel_csv(nickel_header, "Energy (keV),Counts\n{kev_rows}")
+    expect run_command("from-csv", input: sheet)
+      == refused("energy units disagree: #XUNITS is in eV, but the energy column is in keV")
+  })
+}
+
+test "a step in eV isn't added to an offset in keV, whatever is required" with scenarios {
+  with_tool(() => {
+    header = "#DATATYPE: Y\n#XPERCHAN -eV: 10.\n#OFFSET -keV: 7.46\n"
+    file = "{header}#SPECTRUM:\n12,\n5034,\n503,\n#ENDOFDATA:\n"
+    expect run_command("to-csv --required ''", input: file)
+      == refused("energy units disagree: #XPERCHAN is in eV, but #OFFSET is in keV")
+  })
+}
+
+test "pairs are refused for mixed units too, though they don't need the offset" with scenarios {
+  with_tool(() => {
+    file = nickel_msa(nickel_with_offset("#OFFSET (keV): 7.46"))
+      .replace(": eV", ": Energy Loss (EV)")
+      .replace(": Y\n", ": XY\n")
+      .replace("12,\n5034,\n503,\n", "7460, 12\n7470, 5034\n7490, 503\n")
+    expect run_command("to-csv", input: file)
+      == refused("energy units disagree: #XUNITS is in eV, but #OFFSET is in keV")
+  })
+}
+
+test "units that agree are accepted, however they're written" with scenarios {
+  with_tool(() => {
+    header = nickel_with_offset("#OFFSET KEV  : 7.46")
+      .replace(": eV", ": keV")
+      .replace("#XPERCHAN    : 10.", "#XPERCHAN -keV/ch: 0.01")
+    sheet = nickel_csv(header, "energy_keV,counts per eV\n{kev_rows}")
+    expect run_command("from-csv", input: sheet)
+      == CommandResult { stdout: nickel_msa(header).replace("\n", "\r\n") }
+  })
+}
+
 test "the user's keywords and order replace the standard ones" with scenarios {
   with_tool(() => {
     short = "#OFFSET: 1\r\n#XPERCHAN: 2\r\n#DATATYPE: Y\r\n#SPECTRUM:\r\n7,\r\n#ENDOFDATA:\r\n"
