@@ -11,6 +11,7 @@ import ./required { Required }
 import ./sheet
 import ./sheet_text
 import ./spectrum { Point, Spectrum }
+import ./unit_text
 
 pub type Direction = to_csv | from_csv
 
@@ -23,6 +24,8 @@ pub fn run(direction: Direction, input: [u8], required: Required) -> Converted {
     :from_csv =>
       sheet_text.is_csv(source) and sheet_text.is_acceptable(sheet_text.rows_in(source), required)
   }
+
+  claim if states_ev_and_kev(direction, source) { fails }
 
   claim if succeeds and direction is :to_csv and is_utf8(input) {
     result.bytes == sheet.write(emsa.read(source, required))
@@ -38,6 +41,16 @@ pub fn run(direction: Direction, input: [u8], required: Required) -> Converted {
     :from_csv => {
       (written, changes) = emsa.write(sheet.read(text, required))
       Converted { bytes: encode(written, encoding), changes }
+    }
+  }
+}
+
+spec fn states_ev_and_kev(direction: Direction, source: [u8]) -> Bool {
+  match direction {
+    :to_csv => unit_text.is_mixed(emsa_text.header(emsa_text.lines_in(source)), "")
+    :from_csv => {
+      rows = sheet_text.rows_in(source)
+      unit_text.is_mixed(sheet_text.header(rows), sheet_text.energy_column_name(rows))
     }
   }
 }

@@ -283,3 +283,68 @@ test "both formats accept a header just when it's in order, and carry it in any 
     expect run(:from_csv, sheet, required) fails :missing_keywords(_) | :out_of_order(_, _)
   }
 }
+
+// A way to write a unit, and what it states. The proofs take that from `unit_text`. This doesn't.
+table Wording | text: Str          | unit: Str {
+  silent      | ""                 | ""
+  other       | "nm"               | ""
+  milli       | "meV"              | ""
+  longer      | "keVs level"       | ""
+  ev          | "eV"               | "eV"
+  ev_loss     | "Loss (EV)"        | "eV"
+  ev_first    | "k eV/ch, not keV" | "eV"
+  kev         | "keV"              | "keV"
+  kev_joined  | "x_kev2"           | "keV"
+  kev_first   | "meV KEV eV"       | "keV"
+}
+
+// These have units too, but not those of the energies.
+const decoys = "#YUNITS: eV\n##XUNITS: keV\n#XUNITS -keV:\n#OFFSET VOLTAGE -eV: 1\n#BEAMKV keV: 2\n"
+
+test "a file is refused just when it states both eV and keV, and otherwise comes back" (
+  xunits: (Wording?, Wording?),
+  offset: Wording,
+  step: Wording,
+  column: Wording?,
+  is_pairs: Bool,
+  is_even: Bool,
+) {
+  var header = decoys + "#DATATYPE: {if is_pairs { "XY" } else { "Y" }}\n"
+  header.add("#OFFSET -{offset.text}: 5\n#XPERCHAN-{step.text}: 5\n")
+  var stated = List<(Str, Str)>()
+  stated.extend([("#OFFSET", offset.unit), ("#XPERCHAN", step.unit)])
+  for line in [xunits.0, xunits.1] {
+    wording = line else continue
+    header.add("#xunits: {wording.text}\n")
+    stated.push(("#XUNITS", wording.unit))
+  }
+
+  rows = "1,7\n2,8\n{if is_even { 3 } else { 4 }},9\n"
+  file = "{header}#SPECTRUM:\n{if is_pairs { rows } else { "7, 8, 9\n" }}#ENDOFDATA:\n"
+  expect_units_checked(:to_csv, file, stated)
+
+  var sheet = header.lines().map(line => "\"{line}\"\n").join("")
+  if column is some(wording) {
+    sheet.add("\"energy {wording.text}\",counts per eV\n")
+    stated.push(("the energy column", wording.unit))
+  }
+
+  expect_units_checked(:from_csv, sheet + rows, stated)
+}
+
+// `stated` has each place in the input, and the unit that it states.
+fn expect_units_checked(direction: Direction, input: Str, stated: [(Str, Str)]) {
+  is_mixed = stated.any(place => place.1 == "eV") and stated.any(place => place.1 == "keV")
+  written = run(direction, input, Required.parse("")) catch Refusal(refusal) {
+    expect is_mixed
+    (first, some(second)) = refusal.message().cut(',') else panic("the reason has one place")
+    expect stated.any(place => first.ends_with("{place.0} is in eV") and place.1 == "eV")
+    expect stated.any(place => second.ends_with("{place.0} is in keV") and place.1 == "keV")
+    return
+  }
+
+  expect not is_mixed
+  sheet = if direction is :to_csv { written.bytes } else { to_csv(written.bytes) }
+  expect points_in(sheet).map(point => point.1) == ["7", "8", "9"]
+  expect points_in(to_csv(from_csv(sheet))) == points_in(sheet)
+}

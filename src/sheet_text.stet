@@ -64,6 +64,15 @@ pub spec fn data_start(rows: [[[u8]]]) -> Int {
   header_size(rows) + Int(rows.get(header_size(rows)) is some(row) and are_column_names(row))
 }
 
+// It's empty if the row of column names is left out.
+pub spec fn energy_column_name(rows: [[[u8]]]) -> [u8] {
+  if rows.get(header_size(rows)) is some(row) and are_column_names(row) {
+    row.get(0) else ""
+  } else {
+    ""
+  }
+}
+
 // The header's lines in the order of their rows.
 pub spec fn header_lines(rows: [[[u8]]]) -> [[u8]] {
   rows[..header_size(rows)].map(row => line_in(row))
