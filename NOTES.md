@@ -15,9 +15,6 @@
 - **Should a CSV that doesn't end with a line break be refused?** It's accepted, as CSV allows. So one
   that's cut off inside its last count, with 503 left of 5034, converts with no warning. Refusing it
   would catch that, and also turn away some CSVs that were typed by hand.
-- **Should units that disagree be refused?** No unit is read or converted. A column named
-  `Energy (keV)` is accepted under an XUNITS of eV, and a corrected `#XPERCHAN -eV` keeps its label
-  even if the energies are in keV. CHOFFSET is carried along untouched when OFFSET is corrected.
 
 ## Rules that must always hold
 1. A round trip never changes, drops or reorders an energy or a count.
@@ -29,11 +26,17 @@
    in order, and checksums don't come through.
 7. A refused file produces no output, and `--out` never overwrites the input's file, whether that's
    named or given with `<`.
+8. A file that states both eV and keV for its energies is never converted.
+9. Whatever the program writes, it accepts back, with every energy and count.
 
 ## Other rules
 - A user-defined `##NAME` isn't `#NAME`, and a name starts right after its `#`.
 - The blanks inside a keyword count, so `TIME  ZONE` with two spaces isn't `TIME ZONE`.
 - A name has one unit at most, so `#OFFSET eV -x` is the optional keyword OFFSET EV.
+- Only the letters A to Z make up a word, so `µeV` states eV, and `energykeV` states no unit.
+- Mixed units are the reason for a refusal only if the file has no other fault.
+- A CSV's column names aren't carried along, so a unit that's stated only there is lost.
+- CHOFFSET is carried along untouched, even when OFFSET is corrected.
 - Only the required keywords' order among themselves counts. Others may come between them.
 - In a CSV, the SPECTRUM and ENDOFDATA rows may be left out, even if they're required, and the last
   of each is the one that's kept. A required one has to be in order both where its row is and at the

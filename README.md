@@ -52,6 +52,12 @@ optional keyword OFFSET VOLTAGE. A dash always starts a unit, so `##ALPHA-1` is 
 SPECTRUM and ENDOFDATA have no unit. `--required` takes keywords of several words, such as
 `TIME ZONE`, but no units.
 
+A file can state its energy unit in four places: the value of any XUNITS line, the unit on OFFSET,
+the unit on XPERCHAN, and the name of a CSV's energy column. A place states the first of its words
+that is `eV` or `keV`, in any case, where a word is a whole run of the letters A to Z. If one place
+states eV and another keV, the file is refused, whatever `--required` says. **Only eV and keV are
+compared**, so `meV` or `nm` goes unnoticed beside either, and no unit is ever converted.
+
 ## What's proved and what's tested
 Proved for every UTF-8 file, which includes plain ASCII, and for every list of required keywords:
 - **A round trip loses nothing.** Starting from either format, what's written is accepted back. It
@@ -63,7 +69,9 @@ Proved for every UTF-8 file, which includes plain ASCII, and for every list of r
 - **CSV is written as Y-only just when all its gaps are equal.** DATATYPE is then Y, and the OFFSET
   and XPERCHAN that are written give back every energy. Otherwise DATATYPE is XY.
 - **A file is accepted just when it should be:** it's well formed, it has the required keywords in
-  order, and any NPOINTS agrees with its data.
+  order, any NPOINTS agrees with its data, and it doesn't state both eV and keV for its energies.
+- **No line stands in for another keyword.** A line has a keyword only if its name is that keyword,
+  followed by nothing but blanks and a unit.
 
 Proved of the command, whatever its input:
 - The output is saved or printed only after the whole conversion has succeeded.
@@ -73,7 +81,8 @@ Proved of the command, whatever its input:
 These proofs say nothing of a run that stops with a panic or runs out of memory. They judge the code
 by this project's own account of the formats, which hasn't been compared with the EMSA/MAS standard
 or with an instrument's files. That account is in src/numeral.stet, src/header_text.stet,
-src/emsa_text.stet and src/sheet_text.stet, and the round trip is in src/round_trip.stet.
+src/unit_text.stet, src/emsa_text.stet and src/sheet_text.stet, and the round trip is in
+src/round_trip.stet.
 
 Only tested, on samples, generated and damaged files, and 200,000 points:
 - Files in an 8-bit encoding. They go through the same readers and writers, but decoding and

@@ -5,12 +5,14 @@ import ./layout
 import ./numeral
 import ./required { Required }
 import ./spectrum { Point, Spectrum, are_on_axis }
+import ./unit_text
 
 pub spec fn is_acceptable(lines: [[u8]], required: Required) -> Bool {
   start(lines) < end(lines) < lines.size
     and (every line in lines[..start(lines)] { may_be_in_header(line) })
     and required.is_met_by(header_text.keywords(header(lines)))
     and is_usable(header(lines))
+    and not unit_text.is_mixed(header(lines), "")
     and is_data(data(lines), header(lines))
     and declares_size(header(lines), point_count(data(lines), header(lines)))
     and every line in lines[end(lines) + 1..] { may_follow_data(line) }

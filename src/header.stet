@@ -92,6 +92,11 @@ pub spec fn is_plain(keyword: [u8]) -> Bool {
   keyword.size > 0 and every byte in keyword { 'A' <= byte <= 'Z' }
 }
 
+// The label is just the keyword, padded as the standard has it.
+pub spec fn Entry.has_bare_label(self) -> Bool {
+  @label == "#" + @keyword + repeated_byte(' ', label_width - ("#" + @keyword.bytes).char_count())
+}
+
 fn Entry.standard(keyword: Str, value: Str) -> Entry {
   proved require is_plain(keyword), is_one_line(value)
 
@@ -180,6 +185,8 @@ pub fn Header.set(edit self, keyword: Str, value: Str) {
   claim header_text.sets_only((old self).lines(), @lines(), keyword, value)
   claim @entries.size >= (old @entries).size
   claim every at, entry in old @entries { entry.keyword == keyword or @entries[at] == entry }
+  claim every at, entry in old @entries { @entries[at].label == entry.label }
+  claim every at in (old @entries).size..@entries.size { @entries[at].has_bare_label() }
 
   match @entries.find_where(entry => entry.keyword == keyword) {
     some(at) => {

@@ -8,6 +8,7 @@ import ./number { Number }
 import ./numeral
 import ./required { Required }
 import ./spectrum { Point, Spectrum, are_on_axis, points_per_line }
+import ./unit_text
 
 // A header value that had to be replaced, which the user is told about.
 pub data Change { keyword: Text, was: Text, now: Text }
@@ -31,17 +32,19 @@ pub spec fn other_lines(lines: [[u8]]) -> [[u8]] {
 }
 
 // Every line keeps its place, and only one that describes the data may change, or be added if it's
-// missing.
+// missing. No unit is changed or added.
 pub spec fn corrects_only(before: Header, after: Header) -> Bool {
   after.data_start == before.data_start
     and after.data_end == before.data_end
     and after.entries.size >= before.entries.size
     and (every at, entry in before.entries {
       after.entries[at].keyword == entry.keyword
+        and after.entries[at].label == entry.label
         and (describes_data(entry.keyword) or after.entries[at] == entry)
     })
     and every at in before.entries.size..after.entries.size {
       describes_data(after.entries[at].keyword)
+        and after.entries[at].has_bare_label()
         and every entry in before.entries { entry.keyword != after.entries[at].keyword }
     }
 }

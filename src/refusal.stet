@@ -8,6 +8,7 @@ pub type Refusal =
   | repeated_keyword(Text)
   | bad_value(keyword: Text, value: Text, expected: Text)
   | wrong_point_count(declared: Int, found: Int)
+  | mixed_units(in_ev: Text, in_kev: Text)
   | bad_line(line: Int, fault: LineFault)
 
 pub type LineFault =
@@ -29,6 +30,10 @@ pub fn Refusal.message(self) -> Text {
     :bad_value(keyword, value, expected) => "#{keyword} must be {expected}, but is {quoted(value)}"
     :wrong_point_count(declared, found) =>
       "#NPOINTS declares {declared.with_noun("point", "points")}, but the data has {found}"
+    :mixed_units(in_ev, in_kev) => {
+      second = if in_kev == in_ev { "another {in_kev}" } else { in_kev }
+      "energy units disagree: {in_ev} is in eV, but {second} is in keV"
+    }
     :bad_line(line, fault) => "line {line}: {fault.message()}"
   }
 }

@@ -14,6 +14,7 @@ import ./refusal { Refusal }
 import ./required { Required }
 import ./sheet_text { holds, is_header_row, is_point_row, line_in }
 import ./spectrum { Point, Spectrum, read_number }
+import ./unit_text
 
 pub fn write(spectrum: Spectrum) -> Text {
   claim sheet_text.describes(result, spectrum)
@@ -96,7 +97,7 @@ pub fn read(text: Str, required: Required) -> Spectrum {
   claim if succeeds { sheet_text.has_points(all, result.points) }
 
   var rows = csv.reader(text, ','), header = Header.new(), points = List<Point>()
-  var row_keywords = List<Text>(), is_in_header = true
+  var row_keywords = List<Text>(), is_in_header = true, column_name = ""
   spec var done = 0
   while next_row(edit rows) {
     invariant is_reading(rows) and is_rest_csv(rows) == sheet_text.is_csv(text)
@@ -104,6 +105,7 @@ pub fn read(text: Str, required: Required) -> Spectrum {
     invariant is_in_header == (done <= sheet_text.header_size(all))
     invariant has_read_header(all, done, header, row_keywords)
       and has_read_points(all, done, points)
+    invariant column_name == if is_in_header { "" } else { sheet_text.energy_column_name(all) }
 
     cells = without_padding(rows.row)
     if cells.is_empty() { continue }
@@ -116,14 +118,19 @@ pub fn read(text: Str, required: Required) -> Spectrum {
       continue
     }
 
-    if not (is_in_header and are_column_names(cells)) { points.push(read_point(cells, rows.line)) }
+    if is_in_header and are_column_names(cells) {
+      column_name = cells[0]
+    } else {
+      points.push(read_point(cells, rows.line))
+    }
+
     is_in_header = false
   }
 
   // A Header always has SPECTRUM and ENDOFDATA, and has them last, wherever their rows were.
   required.check(header.keywords())
   required.check_order(row_keywords)
-  Spectrum(header, points)
+  Spectrum(header, points, column_name)
 }
 
 fn next_row(edit rows: csv.Reader) -> Bool {

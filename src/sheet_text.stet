@@ -5,6 +5,7 @@ import ./header_text { declares_size, is_blank, is_usable, keyword }
 import ./numeral
 import ./required { Required }
 import ./spectrum { Point, Spectrum }
+import ./unit_text
 
 pub spec fn is_csv(text: [u8]) -> Bool {
   csv.is_table(csv.without_bom(text, true), ',', system.no_limit)
@@ -16,6 +17,7 @@ pub spec fn is_acceptable(rows: [[[u8]]], required: Required) -> Bool {
     and required.is_met_by(header_text.keywords(header(rows)))
     and required.is_in_order(header_lines(rows).map(line => keyword(line)))
     and is_usable(header(rows))
+    and not unit_text.is_mixed(header(rows), energy_column_name(rows))
     and declares_size(header(rows), rows.size - data_start(rows))
 }
 

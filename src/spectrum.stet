@@ -1,14 +1,17 @@
 // A spectrum, whichever format it came from.
+import ./energy_unit
 import ./header { Header }
 import ./header_text { declares_size, is_usable, numeral_for, values }
 import ./number { Number }
 import ./numeral
 import ./refusal { Refusal }
+import ./unit_text { is_mixed }
 
 pub data Point { energy: Number, count: Number }
 
 pub type Spectrum { pub readonly header: Header, pub readonly points: List<Point> }
   claim declares_size(@header.lines(), @points.size) and is_usable(@header.lines())
+  claim not is_mixed(@header.lines(), "")
 
 // This header's OFFSET and XPERCHAN give each point the energy that it has.
 pub spec fn are_on_axis(points: [Point], lines: [[u8]]) -> Bool {
@@ -20,10 +23,17 @@ pub spec fn are_on_axis(points: [Point], lines: [[u8]]) -> Bool {
 }
 
 // Both formats are read through here, so a header that one accepts can be written as the other.
-pub fn Spectrum.new(take header: Header, take points: List<Point>) -> Spectrum {
+// Only a CSV has a name for its column of energies.
+pub fn Spectrum.new(
+  take header: Header,
+  take points: List<Point>,
+  column_name: Str = "",
+) -> Spectrum {
   claim if succeeds { result.header == old header and result.points == old points }
   claim succeeds
-    == (declares_size((old header).lines(), (old points).size) and is_usable((old header).lines()))
+    == (declares_size((old header).lines(), (old points).size)
+      and is_usable((old header).lines())
+      and not is_mixed((old header).lines(), column_name))
 
   if whole_value(header, "NPOINTS", 0) is some(declared) and declared != points.size {
     fail Refusal.wrong_point_count(declared, points.size)
@@ -31,6 +41,7 @@ pub fn Spectrum.new(take header: Header, take points: List<Point>) -> Spectrum {
 
   _ = points_per_line(header)
   for keyword in ["DATATYPE", "XPERCHAN", "OFFSET"] { _ = header.get(keyword) }
+  energy_unit.check(header, column_name)
   Spectrum { header, points }
 }
 

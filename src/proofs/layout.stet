@@ -78,3 +78,36 @@ pub proof fn corrections_keep_order(before: Header, after: Header, required: Req
   prove now == was[..before.entries.size] + added + was[before.entries.size..]
   prove every keyword in added { not was.has(keyword) }
 }
+
+pub proof fn corrections_keep_units_unmixed(before: Header, after: Header) {
+  require corrects_only(before, after), not unit_text.is_mixed(before.lines(), "")
+  claim not unit_text.is_mixed(after.lines(), "")
+
+  unit: [u8] = if unit_text.is_stated("eV", before.lines(), "") { "keV" } else { "eV" }
+  corrections_add_no_unit(before, after, unit)
+}
+
+proof fn corrections_add_no_unit(before: Header, after: Header, unit: [u8]) {
+  require corrects_only(before, after), not unit_text.is_stated(unit, before.lines(), "")
+  claim not unit_text.is_stated(unit, after.lines(), "")
+
+  prove every at in 0..after.entries.size {
+    not unit_text.line_states(after.lines()[at], unit)
+  } by {
+    if at < before.entries.size {
+      prove not unit_text.line_states(before.lines()[at], unit)
+    } else {
+      bare_label_has_no_unit(after.entries[at], unit)
+    }
+  }
+}
+
+proof fn bare_label_has_no_unit(entry: header.Entry, unit: [u8]) {
+  require describes_data(entry.keyword), entry.has_bare_label()
+  claim not unit_text.line_states(entry.bytes(), unit)
+
+  prove not unit_text.states("#OFFSET      ", unit)
+  prove not unit_text.states("#XPERCHAN    ", unit)
+  prove if entry.keyword == "OFFSET" { entry.label == "#OFFSET      " }
+  prove if entry.keyword == "XPERCHAN" { entry.label == "#XPERCHAN    " }
+}

@@ -45,6 +45,7 @@ proof fn point_row_reads_back(point: Point) {
 
 proof fn names_row_reads_back() {
   claim sheet_text.unpadded(names_row()) == names_row() and sheet_text.are_column_names(names_row())
+  claim not unit_text.states(names_row()[0], "eV") and not unit_text.states(names_row()[0], "keV")
 }
 
 proof fn nothing_to_leave_out(rows: [[[u8]]]) {
@@ -61,6 +62,7 @@ proof fn all_rows_read_back(entries: [Entry], points: [Point]) {
   claim every row in rows[..entries.size] { is_header_row(row) }
   claim every row in rows[entries.size + 1..] { is_point_row(row) }
   claim sheet_text.has_points(rows, points)
+  claim sheet_text.energy_column_name(rows) == names_row()[0]
 
   prove every at in 0..entries.size {
     sheet_text.unpadded(rows[at]) == rows[at]
@@ -112,6 +114,7 @@ proof fn rows_describe(text: [u8], spectrum: Spectrum, has_start: Bool, has_end:
 
   all_rows_read_back(with_markers(spectrum.header, has_start, has_end), spectrum.points)
   markers_are_not_carried(spectrum.header, has_start, has_end)
+  names_row_reads_back()
   prove every required: Required {
     if required.is_met_by(header_text.keywords(spectrum.header.lines())) {
       sheet_text.is_acceptable(sheet_text.rows_in(text), required)

@@ -1,0 +1,36 @@
+import ./header as headers
+
+fn unit_in(place: Str) -> Text {
+  ["eV", "keV"].filter(unit => states(place, unit)).join(" and ")
+}
+
+test unit_in {
+  "Energy Loss (eV)" => "eV"
+  "energy_keV"       => "keV"
+  "-eV/ch"           => "eV"
+  "10KEV"            => "keV"
+  "keV (was eV)"     => "keV"
+  "meV, or ev"       => "eV"
+  "µeV"              => "eV"
+  "energy"           => ""
+  "energykeV"        => ""
+  "meV"              => ""
+  "nm"               => ""
+  ""                 => ""
+}
+
+fn verdict(lines: Str, column_name: Str) -> Text {
+  check(headers.of(lines.split('|').list()), column_name) catch e {
+    return e.message().trim_prefix("energy units disagree: ")
+  }
+
+  "accepted"
+}
+
+test verdict {
+  "#XUNITS: eV|#XUNITS: keV", ""              => "#XUNITS is in eV, but another #XUNITS is in keV"
+  "#OFFSET keV: 1", "energy/eV"               => "the energy column is in eV, but #OFFSET is in keV"
+  "#XUNITS: nm|#OFFSET mm: 1", "energy (keV)" => "accepted"
+  "#XUNITS: keV|#OFFSET: 1 eV", ""            => "accepted"
+  "#XUNITS: keV|#CHOFFSET -eV: 1", ""         => "accepted"
+}
