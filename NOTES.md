@@ -1,20 +1,7 @@
 # Notes
 
 ## Open questions
-- **May a round trip change the layout?** SPEC.md asks for Y-only whenever the energies are evenly
-  spaced, and also for every value to be preserved. A file of evenly spaced pairs can't have both:
-  its DATATYPE has to become Y, and an OFFSET or XPERCHAN that disagrees with the pairs has to be
-  corrected, or the energies would change. The energies win, and each header value that changes is
-  reported on standard error.
-- **Is "leaving out checksums" about scope, or about the output?** It's taken as both: a checksum is
-  neither verified nor carried along, since it would be wrong for the rewritten file.
-- **Should a CSV with no header be converted?** It's refused for its missing keywords, as any file
-  is, and no date, owner or units are made up. With `--required ''` it's converted, and gets just the
-  keywords that its data can't be read without. Added keywords aren't reported, and with fewer than
-  two points a missing XPERCHAN becomes 1.
-- **Should a CSV that doesn't end with a line break be refused?** It's accepted, as CSV allows. So one
-  that's cut off inside its last count, with 503 left of 5034, converts with no warning. Refusing it
-  would catch that, and also turn away some CSVs that were typed by hand.
+None.
 
 ## Rules that must always hold
 1. A round trip never changes, drops or reorders an energy or a count.
@@ -38,6 +25,9 @@
 - A CSV's column names aren't carried along, so a unit that's stated only there is lost.
 - CHOFFSET is carried along untouched, even when OFFSET is corrected.
 - Only the required keywords' order among themselves counts. Others may come between them.
+- A CSV with no header is refused for its missing keywords, and no date, owner or units are made up.
+  With `--required ''` it's converted, and gets just the keywords that its data can't be read without.
+- Added keywords aren't reported, and with fewer than two points a missing XPERCHAN becomes 1.
 - In a CSV, the SPECTRUM and ENDOFDATA rows may be left out, even if they're required, and the last
   of each is the one that's kept. A required one has to be in order both where its row is and at the
   end of the header, where it will be written.

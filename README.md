@@ -26,10 +26,14 @@ The colon keeps a spreadsheet from reformatting the values.
     531.9,3996.
 
 Numbers are exact decimals, and are never rounded. CSV is written back as Y-only just when its
-energies are evenly spaced, with **a tolerance of zero**, since any more would change an energy. So
-0.1, 0.2, 0.30000000000000004 is written as pairs. If the header doesn't suit the energies, its
-DATATYPE, OFFSET, XPERCHAN or NCOLUMNS is corrected, and standard error says so. Optional keywords
-are carried along untouched, and checksums are left out.
+energies are evenly spaced, even if it came from pairs. That's with **a tolerance of zero**, since
+any more would change an energy, so 0.1, 0.2, 0.30000000000000004 is written as pairs. If the header
+doesn't suit the energies, its DATATYPE, OFFSET, XPERCHAN or NCOLUMNS is corrected, and standard
+error says so. Optional keywords are carried along untouched, and checksums are neither verified nor
+carried along.
+
+A CSV needn't end with a line break, so a cut inside its last count can't be seen. If only 503 is
+left of 5034, it converts with no warning.
 
 ## Required keywords
 A file in either format is refused if its NPOINTS disagrees with its data, or unless it has these
