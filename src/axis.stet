@@ -88,6 +88,5 @@ pub proof fn formula_holds_of_text(
   // Each of the three is spelled with the value that the arithmetic used.
   number.text_has_the_value(energy, place)
   number.text_has_the_value(offset, place)
-  number.text_has_the_value(step, place)
   numeral.on_axis_at(energy.text, offset.text, step.text, position, place)
 }

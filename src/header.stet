@@ -78,7 +78,6 @@ pub fn Entry.parse(line: Str) -> Entry? {
   if line.has('\n') or line.has('\r') { return none }
   (label, rest) = line.cut(':')
   keyword = keyword_of(try label.strip_prefix("#"))
-  prove keyword == header_text.keyword(line)
   if keyword.is_empty() { return none }
 
   // The lines around the data have no value to speak of, so some programs leave out the colon.

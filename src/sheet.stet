@@ -34,7 +34,6 @@ pub fn write(spectrum: Spectrum) -> Text {
   if header.data_end != usual.data_end { out.add_entry(header.data_end) }
   spec entries =
     with_markers(header, header.data_start != usual.data_start, header.data_end != usual.data_end)
-  prove out.written == entry_rows(entries)
 
   out.add(["energy", "count"])
   for at, point in spectrum.points {

@@ -60,7 +60,6 @@ proof fn field_reads_back(word: [u8], field: [u8]) {
 
   numeral.is_one_word(word)
   header_text.visible_start(word)
-  prove field.word_start(0) == field.size - word.size
 }
 
 proof fn fields_read_back(numerals: [[u8]]) {

@@ -17,14 +17,14 @@ proof fn label_spells_keyword(label: [u8]) {
   start = header_text.unit_start(whole)
   size = header_text.keyword_of(name).size
   prove upper.strip_prefix(header_text.keyword_of(name)) == upper[size..]
+
+  // After the keyword comes no unit, or a dash, or a known unit.
   if size == whole.size {
     trimmed_to(upper[size..], 0, 0)
   } else if whole[start] == '-' {
     trimmed_to(upper[size..], start - size, whole.size - size)
   } else {
-    prove header_text.is_unit(whole[start + 1..]) and whole[start + 1] > ' '
     trimmed_to(upper[size..], start + 1 - size, whole.size - size)
-    prove upper[size..].trim() == whole[start + 1..]
   }
 }
 

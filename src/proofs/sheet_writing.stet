@@ -99,8 +99,6 @@ proof fn markers_stay_in_order(header: Header, has_start: Bool, has_end: Bool, r
   spec all = header_text.keywords(header.lines())
   claim if required.is_in_order(all) { required.is_in_order(found) }
 
-  entry_row_reads_back(header.data_start)
-  entry_row_reads_back(header.data_end)
   prove every at in 0..found.size {
     found[at] == all[at + Int(at >= header.entries.size and not has_start)]
   }
