@@ -1,6 +1,7 @@
 // What header lines mean, in either format. Only claims use this, to judge the code.
 import ./numeral
 
+// What `trim` takes off.
 pub const spaces = ascii_set(" \t\n\r\u{c}")
 
 pub spec fn is_valid(line: [u8]) -> Bool {
@@ -67,8 +68,9 @@ pub spec fn unit_start(name: [u8]) -> Int {
 pub spec fn spells(label: [u8], keyword: [u8]) -> Bool {
   opaque
   name = (label.strip_prefix("#") else "").map(byte => byte.upper_ascii())
-  name.strip_prefix(keyword) is some(after)
-    and (after.trim().size == 0 or after.trim().starts_with("-") or is_unit(after.trim()))
+  after = name.strip_prefix(keyword) else return false
+  unit = after.trim()
+  unit.size == 0 or unit.starts_with("-") or is_unit(unit) and spaces.has(after[0])
 }
 
 // The units that need no dash, in capitals. Each may be in round brackets.
