@@ -1,20 +1,24 @@
 # Notes
 
 ## Open questions
-None.
+- Should swapped columns be refused when the first name mentions a unit? `counts per eV,energy`
+  passes as a row of names, since its first cell states eV, and the counts are then read as energies.
 
 ## Rules that must always hold
 1. A round trip never changes, drops or reorders an energy or a count.
 2. With counts alone, each energy is exactly the offset plus the step times its position, from zero.
 3. CSV is written back as Y-only just when its energies are evenly spaced.
-4. A file is refused if a required keyword is missing or out of order.
-5. A file is refused if its declared point count disagrees with its data.
-6. An optional line never stands in for another keyword. Optional lines come through untouched and
-   in order, and checksums don't come through.
+4. A file is refused if a required keyword is missing or out of order, after any settings and
+   additions.
+5. A file is refused if its declared point count disagrees with its own data.
+6. An optional line never stands in for another keyword. A header line whose keyword isn't set or
+   corrected comes through byte for byte and in order, and checksums don't come through.
 7. A refused file produces no output, and `--out` never overwrites the input's file, whether that's
-   named or given with `<`.
-8. A file that states both eV and keV for its energies is never converted.
-9. Whatever the program writes, it accepts back, with every energy and count.
+   named or given with `<`, nor the file that `--header` borrows from.
+8. A file that states both eV and keV for its energies, after any settings, is never converted.
+9. Whatever the program writes, it accepts back with the same required list, with every energy and
+   count.
+10. What `from-csv` writes has exactly the CSV's energies and counts, never a borrowed file's.
 
 ## Other rules
 - A user-defined `##NAME` isn't `#NAME`, and a name starts right after its `#`.
@@ -25,15 +29,25 @@ None.
 - A CSV's column names aren't carried along, so a unit that's stated only there is lost.
 - CHOFFSET is carried along untouched, even when OFFSET is corrected.
 - Only the required keywords' order among themselves counts. Others may come between them.
-- A CSV with no header is refused for its missing keywords, and no date, owner or units are made up.
-  With `--required ''` it's converted, and gets just the keywords that its data can't be read without.
-- Added keywords aren't reported, and with fewer than two points a missing XPERCHAN becomes 1.
+- Without `--header` or `--set`, a CSV with no header is refused for its missing keywords. With
+  `--required ''` it's converted, and gets just the keywords that its data can't be read without.
+- No date, owner or units are ever made up.
+- Any row that starts with `#` is a header row of the CSV's own, even a checksum or SPECTRUM.
+- A CSV with header rows gets no additions from `--set` but the settings. A DATATYPE, XPERCHAN or
+  OFFSET that it lacks and that isn't required is added last, after them.
+- A borrowed file is checked before the settings, so `--set` can't put its own mixed units right.
+- A setting's VALUE is written as it's given, even if it's empty or has blanks around it. Its KEYWORD
+  can't have a comma, since one in `--required` can't.
+- A missing FORMAT or VERSION that's also set is placed as an addition, and has the set value.
+- A corrected XPERCHAN has as many places as the energy that has the most, for pairs too.
+- Added keywords aren't reported. With fewer than two points a missing XPERCHAN becomes 1, and with
+  none a missing OFFSET becomes 0.
 - In a CSV, the SPECTRUM and ENDOFDATA rows may be left out, even if they're required, and the last
   of each is the one that's kept. A required one has to be in order both where its row is and at the
   end of the header, where it will be written.
 - A keyword may be repeated, as a long TITLE is, but not NPOINTS, NCOLUMNS, DATATYPE, XPERCHAN or OFFSET.
-- The point count is checked whenever NPOINTS is there. Rows that are added to a CSV or removed from
-  it need a new NPOINTS.
+- The point count is checked whenever NPOINTS is there. Rows that are added to a CSV with header
+  rows, or removed from it, need a new NPOINTS.
 - NCOLUMNS must be a whole number of 1 or more. It sets the points on each line that's written, and
   isn't checked against the lines that are read. It becomes 1 when counts alone turn into pairs.
 - Data is separated by commas or spaces. An empty field is refused, and so is a pair that spans lines.
@@ -42,11 +56,14 @@ None.
 - Counts, and the energies of pairs, keep their spelling. Rebuilt energies are plain decimals with as
   many places as the offset or the step has.
 - Fewer than three points are evenly spaced, and so are falling or identical energies with equal gaps.
-- A CSV's `energy,count` row may be left out, and its names need only start with those words.
+- A CSV's row of names may be left out. Blanks around a name don't count.
 - An EMSA/MAS file may end its lines with CR LF, LF or CR, and is written with CR LF. A CSV may use
   CR LF or LF, and is written with LF. Blank lines and a byte-order mark are dropped.
-- A header line's indent is dropped in an EMSA/MAS file, and refused in a CSV.
+- A header line's indent is dropped in an EMSA/MAS file, borrowed or not, and refused in a CSV. A
+  SPECTRUM or ENDOFDATA line with no colon is given one.
 - Header text keeps its bytes, whether it's UTF-8 or an 8-bit encoding. UTF-16 is refused, as a
   missing keyword or a bad number.
+- The output has the encoding of the file that its header is from: the borrowed one, or a CSV with
+  header rows. With neither, it's UTF-8, and any setting is allowed.
 - `--out` replaces an existing file. That can be the input's if standard input doesn't show where
   it's from: a pipe, a file that's partly read already, or one that's opened with `<>`.
