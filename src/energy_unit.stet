@@ -33,6 +33,8 @@ fn entry_states(entry: Entry, unit: Str) -> Bool {
   }
 }
 
+pub fn states_a_unit(place: Str) -> Bool { states(place, "eV") or states(place, "keV") }
+
 // Only the first eV or keV counts, so "keV (was eV)" states keV.
 fn states(place: Str, unit: Str) -> Bool {
   claim result == unit_text.states(place, unit)

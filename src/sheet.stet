@@ -7,6 +7,7 @@ part proofs/sheet, proofs/sheet_writing
 
 import csv
 import system
+import ./energy_unit
 import ./header { Entry, Header }
 import ./header_text { carried, keyword }
 import ./numeral
@@ -175,9 +176,12 @@ fn are_column_names(cells: [Text]) -> Bool {
   claim result == sheet_text.are_column_names(cells)
 
   [first, second] = cells else return false
-  first.trim().lower_ascii().starts_with("energy")
-    and second.trim().lower_ascii().starts_with("count")
+  starts_with_letter(first)
+    and starts_with_letter(second)
+    and (first.trim().lower_ascii().starts_with("energy") or energy_unit.states_a_unit(first))
 }
+
+fn starts_with_letter(cell: Str) -> Bool { cell.trim().get(0) is some(byte) and byte.is_letter() }
 
 fn read_point(cells: [Text], line: Int) -> Point {
   claim succeeds == is_point_row(cells)

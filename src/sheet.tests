@@ -47,6 +47,21 @@ test "only the header and the column names may be words" {
   expect read(text, Required.parse("")) fails :bad_line(_, :not_a_number(_))
 }
 
+test "the columns may have any names, if the first is for energies" {
+  names = each("keV,Intensity", "Energy,Net", " E (EV) , y", "loss_kev,x2", "ENERGYLOSS,n")
+  expect rewritten("{names}\n1,2") == "energy,count\n1,2\n"
+}
+
+test "other words aren't taken for the columns' names" {
+  names = each("channel,counts", "meV,counts", "keVs,n", "(keV),n", "1 eV,n", "keV,5", "energy,µ")
+  expect read("{names}\n1,2", Required.parse("")) fails :bad_line(1, :not_a_number(_))
+}
+
+test "the unit in any name for the energies is compared" {
+  expect rewritten("#XUNITS,: eV\nkeV,Net\n1,2")
+    == "energy units disagree: #XUNITS is in eV, but the energy column is in keV"
+}
+
 test "the required keywords are checked" {
   expect read("#A,: 1\n#B,: 2", Required.parse("B,A")) fails :out_of_order("B", "A")
   expect read("energy,count\n1,2", Required.standard()) fails :missing_keywords(_)

@@ -93,8 +93,10 @@ pub spec fn is_header_row(row: [[u8]]) -> Bool {
 pub spec fn are_column_names(row: [[u8]]) -> Bool {
   opaque
   row.size == 2
-    and row[0].trim().lower_ascii().starts_with("energy")
-    and row[1].trim().lower_ascii().starts_with("count")
+    and (every cell in row { 'A' <= (cell.trim().first() else ' ').upper_ascii() <= 'Z' })
+    and (row[0].trim().lower_ascii().starts_with("energy")
+      or unit_text.states(row[0], "eV")
+      or unit_text.states(row[0], "keV"))
 }
 
 pub spec fn is_point_row(row: [[u8]]) -> Bool {
