@@ -96,6 +96,29 @@ pub fn read(text: Str, required: Required) -> Spectrum {
   claim if succeeds { result.header.lines() == sheet_text.header(all) }
   claim if succeeds { sheet_text.has_points(all, result.points) }
 
+  parse(text).into_spectrum(required)
+}
+
+// What a CSV's rows hold, before its header is checked.
+pub data Sheet {
+  header: Header,
+  // The keyword of each header row, including those that a Header moves or leaves out.
+  row_keywords: List<Text>,
+  // It's empty if the row of names is left out.
+  column_name: Text,
+  points: List<Point>,
+}
+
+pub fn parse(text: Str) -> Sheet {
+  spec all = sheet_text.rows_in(text)
+  claim succeeds == (sheet_text.is_csv(text) and sheet_text.is_well_formed(all))
+  claim if succeeds {
+    result.header.lines() == sheet_text.header(all)
+      and result.row_keywords == sheet_text.header_lines(all).map(line => keyword(line))
+      and result.column_name == sheet_text.energy_column_name(all)
+      and sheet_text.has_points(all, result.points)
+  }
+
   var rows = csv.reader(text, ','), header = Header.new(), points = List<Point>()
   var row_keywords = List<Text>(), is_in_header = true, column_name = ""
   spec var done = 0
@@ -126,6 +149,12 @@ pub fn read(text: Str, required: Required) -> Spectrum {
 
     is_in_header = false
   }
+
+  Sheet { header, row_keywords, column_name, points }
+}
+
+pub fn Sheet.into_spectrum(take self, required: Required) -> Spectrum {
+  Sheet { header, row_keywords, column_name, points } = take self
 
   // A Header always has SPECTRUM and ENDOFDATA, and has them last, wherever their rows were.
   required.check(header.keywords())

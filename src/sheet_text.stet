@@ -11,9 +11,13 @@ pub spec fn is_csv(text: [u8]) -> Bool {
   csv.is_table(csv.without_bom(text, true), ',', system.no_limit)
 }
 
-pub spec fn is_acceptable(rows: [[[u8]]], required: Required) -> Bool {
+pub spec fn is_well_formed(rows: [[[u8]]]) -> Bool {
   (every row in rows[..header_size(rows)] { is_header_row(row) })
-    and (every row in rows[data_start(rows)..] { is_point_row(row) })
+    and every row in rows[data_start(rows)..] { is_point_row(row) }
+}
+
+pub spec fn is_acceptable(rows: [[[u8]]], required: Required) -> Bool {
+  is_well_formed(rows)
     and required.is_met_by(header_text.keywords(header(rows)))
     and required.is_in_order(header_lines(rows).map(line => keyword(line)))
     and is_usable(header(rows))
