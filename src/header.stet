@@ -63,7 +63,7 @@ fn is_unit(word: Str) -> Bool {
   units.has(word.strip_prefix("(")?.strip_suffix(")") else word)
 }
 
-fn is_marker(keyword: Str) -> Bool { keyword == "SPECTRUM" or keyword == "ENDOFDATA" }
+pub fn is_marker(keyword: Str) -> Bool { keyword == "SPECTRUM" or keyword == "ENDOFDATA" }
 
 // Returns none unless the text is one line of the form "#KEYWORD : value".
 pub fn Entry.parse(line: Str) -> Entry? {
@@ -105,6 +105,11 @@ fn Entry.standard(keyword: Str, value: Str) -> Entry {
     " " + value.bytes,
   )
   Entry { keyword, label: "#{keyword}".pad_end(label_width), rest: " {value}" }
+}
+
+// Like `standard`, for any keyword. Returns none unless the two make a header line.
+pub fn Entry.padded(keyword: Str, value: Str) -> Entry? {
+  Entry.parse("#{keyword}".pad_end(label_width) + ": {value}")
 }
 
 pub fn Entry.line(self) -> Text { "{@label}:{@rest}" }

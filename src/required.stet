@@ -25,18 +25,21 @@ pub fn Required.parse(list: Str) -> Required {
   var keywords = List<Text>()
   if list.is_blank() { return Required { keywords } }
   for item in list.split(',') {
-    name = item.trim().trim_prefix("#")
-    keyword = keyword_of(name)
-    if name.is_empty() or name.has(':') or keyword.size != name.size {
-      fail ListFault.not_a_keyword
-    }
-
+    keyword = parse_keyword(item) else fail ListFault.not_a_keyword
     if is_checksum(keyword) { fail ListFault.checksum }
     if keywords.has(keyword) { fail ListFault.repeated }
     keywords.push(keyword)
   }
 
   Required { keywords }
+}
+
+// Reads one item of such a list. Returns none if it isn't a keyword, or has a unit.
+pub fn parse_keyword(item: Str) -> Text? {
+  name = item.trim().trim_prefix("#")
+  keyword = keyword_of(name)
+  if name.is_empty() or name.has(':') or name.has(',') or keyword.size != name.size { return none }
+  keyword
 }
 
 // Other keywords may come anywhere, and a required one may be repeated, as a long TITLE is.
