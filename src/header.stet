@@ -204,3 +204,22 @@ pub fn Header.set(edit self, keyword: Str, value: Str) {
     }
   }
 }
+
+// Adds a line just before the first that has one of the following keywords, or else at the end.
+pub fn Header.insert(edit self, take entry: Entry, following: [Text]) {
+  at = @entries.find_where(other => following.has(other.keyword)) else @entries.size
+  @entries.insert(at, entry)
+}
+
+// Leaves just one line with this entry's keyword, which has its value. That's the first such line,
+// with its name and unit, or else the entry itself is inserted.
+pub fn Header.put(edit self, take entry: Entry, following: [Text]) {
+  match @entries.find_where(other => other.keyword == entry.keyword) {
+    some(at) => {
+      first = Entry { ..@entries[at], rest: entry.rest }
+      @entries.retain(other => other.keyword != entry.keyword)
+      @entries.insert(at, first)
+    }
+    none => @insert(entry, following)
+  }
+}

@@ -42,6 +42,14 @@ pub fn parse_keyword(item: Str) -> Text? {
   keyword
 }
 
+// Returns the keywords that a new line with this one has to come before. The standard list decides
+// for a keyword that isn't required.
+pub fn Required.following(self, keyword: Str) -> List<Text> {
+  order = if @keywords.has(keyword) { @keywords } else { Required.standard().keywords }
+  at = order.find(keyword) else return []
+  copy order[at + 1..]
+}
+
 // Other keywords may come anywhere, and a required one may be repeated, as a long TITLE is.
 pub spec fn Required.is_met_by(self, found: [[u8]]) -> Bool {
   (every keyword in @keywords { found.has(keyword) }) and @is_in_order(found)
