@@ -1,13 +1,16 @@
 // Whole conversions, from one file's bytes to another's.
 part round_trip
 
+import ./amend
 import ./emsa
 import ./emsa_text
 import ./header_text
 import ./layout { Change }
 import ./number
 import ./numeral
+import ./refusal { Refusal }
 import ./required { Required }
+import ./setting { Setting }
 import ./sheet
 import ./sheet_text
 import ./spectrum { Point, Spectrum }
@@ -45,6 +48,21 @@ pub fn run(direction: Direction, input: [u8], required: Required) -> Converted {
   }
 }
 
+// Converts a CSV under the header that --set asks for.
+pub fn run_amended(input: [u8], settings: [Setting], required: Required) -> Converted {
+  (text, input_encoding) = decode(input)
+  rows = sheet.parse(text)
+
+  // Only header lines can have more than ASCII, so the output has the encoding of their file.
+  encoding = if rows.has_header_rows() { input_encoding } else { :utf8 }
+  if encoding is :latin1 and settings.first_where(given => not given.is_ascii()) is some(given) {
+    fail Refusal.setting_not_ascii(given.entry.keyword)
+  }
+
+  (written, changes) = emsa.write(amend.spectrum_of(rows, settings, required))
+  Converted { bytes: encode(written, encoding), changes }
+}
+
 spec fn states_ev_and_kev(direction: Direction, source: [u8]) -> Bool {
   match direction {
     :to_csv => unit_text.is_mixed(emsa_text.header(emsa_text.lines_in(source)), "")
@@ -68,7 +86,7 @@ fn decode(input: [u8]) -> (Text, Encoding) {
   if bytes.utf8() is some(text) { (text, :utf8) } else { (Text.from_latin1(bytes), :latin1) }
 }
 
-// All that a conversion adds to its input is ASCII, so every character fits the encoding.
+// All that a conversion adds to a Latin-1 header is ASCII, so every character fits the encoding.
 fn encode(take text: Text, encoding: Encoding) -> List<u8> {
   match encoding {
     :utf8 => text.into_bytes()

@@ -151,6 +151,20 @@ test "a micro sign stays in its own encoding" {
   expect from_csv(sheet).starts_with(concat(["#SPOT: 2 ", micro, "m\r\n"]))
 }
 
+fn amended(input: [u8], argument: Text) -> List<u8> {
+  run_amended(input, setting.parse_all([argument]), Required.parse("")).bytes
+}
+
+test "a setting has to be ASCII just if the header's file isn't UTF-8" {
+  latin1 = concat(["#SPOT,: 2 ", [0xB5], "m\n1,2\n"])
+  expect amended(latin1, each("OWNER=Zoë", "µ=1")) fails :setting_not_ascii(_)
+  expect amended(latin1, "A=b").starts_with(concat(["#SPOT: 2 ", [0xB5], "m\r\n#A           : b"]))
+  expect amended("#SPOT,: 2\n1,2\n", "SPOT=2 µm").starts_with("#SPOT: 2 µm\r\n")
+
+  // No header comes from this file.
+  expect amended(concat(["keV,per ", [0xB5], "s\n1,2\n"]), "OWNER=Zoë").contains(": Zoë\r\n")
+}
+
 const counts_msa: [u8] = embed "../samples/counts.msa"
 const pairs_msa: [u8] = embed "../samples/pairs.msa"
 

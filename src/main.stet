@@ -5,11 +5,12 @@ import system
 import ./convert { Direction }
 import ./refusal { Refusal }
 import ./required { Required }
+import ./setting { Setting }
 
 // Converts EMSA/MAS spectrum files to CSV and back.
 type Command =
-  | to_csv(Options)    // convert an EMSA/MAS file to CSV
-  | from_csv(Options)  // convert CSV back to an EMSA/MAS file
+  | to_csv(Options)                   // convert an EMSA/MAS file to CSV
+  | from_csv(Options, HeaderOptions)  // convert CSV back to an EMSA/MAS file
 
 data Options {
   file: cli.FileOrDash?,  // the file to convert, or standard input if there's none
@@ -17,11 +18,17 @@ data Options {
   required: Text?,  // the keywords that the file must have, in order, in place of the standard ones
 }
 
+data HeaderOptions {
+  set: List<Text> = [],  // give a keyword this value, adding its line if there's none
+}
+
 Command is cli.Cli
 
 Options is cli.Cli {
   file as "FILE", out as "-o --out FILE", required as "-r --required KEYWORD,..."
 }
+
+HeaderOptions is cli.Cli { set as "--set KEYWORD=VALUE" }
 
 type Failure = refused(Refusal) | unreadable(io.Error) | unwritable(io.Error) | output_is_input
 
@@ -54,9 +61,9 @@ claim never uses files except [files.read, io.save_or_print]
 claim never uses io.save_or_print except [run]
 claim never uses Stdout except [io.save_or_print, cli.read, cli.report]  // The last two give help.
 
-fn run(direction: Direction, required: Required, options: Options) {
+fn run(direction: Direction, required: Required, settings: [Setting], options: Options) {
   // A file that's refused produces no output.
-  claim before io.save_or_print(_, _) { convert.run returned _ }
+  claim before io.save_or_print(_, _) { convert.run returned _ or convert.run_amended returned _ }
 
   // The input's file is never overwritten, whether it's named or redirected.
   claim before io.save_or_print(out, _) {
@@ -75,7 +82,16 @@ fn run(direction: Direction, required: Required, options: Options) {
     if is_same { fail Failure.output_is_input }
   }
 
-  output = convert.run(direction, bytes, required) catch e { fail Failure.refused(e) }
+  output = {
+    if settings.is_empty() {
+      convert.run(direction, bytes, required)
+    } else {
+      convert.run_amended(bytes, settings, required)
+    }
+  } catch e {
+    fail Failure.refused(e)
+  }
+
   io.save_or_print(options.out?.path(), add => add(output.bytes)) catch e {
     fail Failure.unwritable(e)
   }
@@ -107,16 +123,20 @@ fn report(exit_code: u8, message: Str) -> u8 {
 
 fn main() -> u8 {
   command = cli.read<Command>("emsa") catch e { return cli.report(e) }
-  (direction, options) = match command {
-    :to_csv(given) => (Direction.to_csv, given)
-    :from_csv(given) => (Direction.from_csv, given)
+  (direction, options, header_options) = match command {
+    :to_csv(given) => (Direction.to_csv, given, HeaderOptions {})
+    :from_csv(given, for_header) => (Direction.from_csv, given, for_header)
   }
 
   required = required_keywords(options) catch e {
     return cli.report(cli.invalid("emsa", e.message))
   }
 
-  run(direction, required, options) catch failure {
+  settings = setting.parse_all(header_options.set) catch e {
+    return cli.report(cli.invalid("emsa", e.message))
+  }
+
+  run(direction, required, settings, options) catch failure {
     return match failure {
       :refused(refusal) => report(1, "{input_name(options)}: {refusal.message()}")
       :unreadable(e) => report(2, "can't read {e}")

@@ -197,6 +197,39 @@ test "units that agree are accepted, however they're written" with scenarios {
   })
 }
 
+test "--set puts XUNITS right, and converts no unit" with scenarios {
+  with_tool(() => {
+    header = nickel_header.replace("10.", "10").replace("7460.", "7460")
+    sheet = nickel_csv(header, "Energy (keV),count\n{kev_rows}")
+    corrected = header.replace(": eV", ": keV").replace(": 10", ": 0.01").replace("7460", "7.46")
+    expect run_command("from-csv --set XUNITS=keV", input: sheet) == CommandResult {
+      stdout: nickel_msa(corrected).replace("\n", "\r\n"),
+      stderr: """
+        emsa: standard input: changed #XPERCHAN from "10" to "0.01" to suit the data
+        emsa: standard input: changed #OFFSET from "7460" to "7.46" to suit the data
+
+        """,
+    }
+  })
+}
+
+test "--set supplies a missing keyword, and isn't reported" with scenarios {
+  with_tool(() => {
+    sheet = counts_csv.replace("#OWNER       ,: Microscopy Lab\n", "")
+    expect run_command("from-csv --set 'owner=Microscopy Lab' --set=BEAMKV=200", input: sheet)
+      == CommandResult { stdout: counts_msa.replace("120.0", "200") }
+  })
+}
+
+test "a wrong setting exits with 2, and so does one for to-csv" with scenarios {
+  with_tool(() => {
+    arguments = each("OWNER", "OFFSET=1", "CHECKSUM=1", "A=1 --set a=2", "'A=1\n#B: 2'")
+    wrong = run_command("from-csv counts.csv --set {arguments}")
+    expect wrong.exit_code == 2 and wrong.stdout == "" and wrong.stderr.starts_with("emsa: --set")
+    expect run_command("to-csv counts.msa --set OWNER=me").exit_code == 2
+  })
+}
+
 test "the user's keywords and order replace the standard ones" with scenarios {
   with_tool(() => {
     short = "#OFFSET: 1\r\n#XPERCHAN: 2\r\n#DATATYPE: Y\r\n#SPECTRUM:\r\n7,\r\n#ENDOFDATA:\r\n"

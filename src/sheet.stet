@@ -153,6 +153,8 @@ pub fn parse(text: Str) -> Sheet {
   Sheet { header, row_keywords, column_name, points }
 }
 
+pub fn Sheet.has_header_rows(self) -> Bool { not @row_keywords.is_empty() }
+
 pub fn Sheet.into_spectrum(take self, required: Required) -> Spectrum {
   Sheet { header, row_keywords, column_name, points } = take self
 
