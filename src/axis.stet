@@ -56,6 +56,13 @@ pub fn spacing(energies: [Number]) -> Spacing {
   :even(number.from_units(gap, places))
 }
 
+// Returns the second energy less the first, spelled as the step of even energies is.
+pub fn first_gap(energies: [Number]) -> Number? {
+  [first, second, ..] = energies else return none
+  places = most_places(energies)
+  number.from_units(second.units(places).sub(first.units(places)), places)
+}
+
 fn most_places(numbers: [Number]) -> Size {
   claim every item in numbers { item.places <= result }
 

@@ -59,8 +59,9 @@ pub fn run_amended(input: [u8], settings: [Setting], required: Required) -> Conv
     fail Refusal.setting_not_ascii(given.entry.keyword)
   }
 
-  (written, changes) = emsa.write(amend.spectrum_of(rows, settings, required))
-  Converted { bytes: encode(written, encoding), changes }
+  (amended, corrections) = amend.spectrum_of(rows, settings, required)
+  (written, changes) = emsa.write(amended)
+  Converted { bytes: encode(written, encoding), changes: corrections + changes }
 }
 
 spec fn states_ev_and_kev(direction: Direction, source: [u8]) -> Bool {

@@ -206,9 +206,15 @@ pub fn Header.set(edit self, keyword: Str, value: Str) {
 }
 
 // Adds a line just before the first that has one of the following keywords, or else at the end.
-pub fn Header.insert(edit self, take entry: Entry, following: [Text]) {
+fn Header.insert(edit self, take entry: Entry, following: [Text]) {
   at = @entries.find_where(other => following.has(other.keyword)) else @entries.size
   @entries.insert(at, entry)
+}
+
+// Inserts a line, unless there's one with this keyword.
+pub fn Header.supply(edit self, keyword: Str, value: Str, following: [Text]) {
+  if @entries.any(entry => entry.keyword == keyword) { return }
+  @insert(Entry.standard(keyword, value), following)
 }
 
 // Leaves just one line with this entry's keyword, which has its value. That's the first such line,

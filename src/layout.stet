@@ -82,6 +82,46 @@ pub fn choose(spectrum: Spectrum) -> Layout {
   layout
 }
 
+// Makes a header describe points that it wasn't written for. Unlike `choose`, this counts them,
+// gives pairs an offset and a step too, and adds each missing line in its place.
+pub fn fit(take header: Header, points: [Point], required: Required) -> Layout {
+  energies = points.map(point => point.energy)
+  is_y_only = axis.spacing(energies) is not :uneven
+  offset = energies.first()
+  step = axis.first_gap(energies)
+
+  var layout = Layout { is_y_only, header }
+  layout.supply("FORMAT", "EMSA/MAS Spectral Data File", required)
+  layout.supply("VERSION", "1.0", required)
+  layout.supply("NPOINTS", "{points.size}", required)
+  layout.supply("NCOLUMNS", "1", required)
+  layout.supply("DATATYPE", if is_y_only { "Y" } else { "XY" }, required)
+  layout.supply("XPERCHAN", step?.text else "1", required)
+  layout.supply("OFFSET", offset?.text else "0", required)
+
+  layout.describe_size(points.size)
+  if is_y_only {
+    layout.describe_counts(offset, step)
+  } else {
+    layout.describe_pairs()
+    layout.set_number("XPERCHAN", step, "1")
+    layout.set_number("OFFSET", offset, "0")
+  }
+
+  layout
+}
+
+fn Layout.supply(edit self, keyword: Str, value: Str, required: Required) {
+  @header.supply(keyword, value, required.following(keyword))
+}
+
+fn Layout.describe_size(edit self, size: Size) {
+  was = @header.need("NPOINTS")
+  if number.parse(was)?.to_int() == size { return }
+  @changes.push(Change { keyword: "NPOINTS", was, now: "{size}" })
+  @header.set("NPOINTS", "{size}")
+}
+
 fn Layout.describe_pairs(edit self) {
   proved require is_usable(@header.lines())
   claim never fails

@@ -1,9 +1,12 @@
 import ./header as headers
 import ./spectrum { Point }
 
+fn points_at(energies: Str) -> List<Point> {
+  energies.words().map(word => Point { energy: number.of(word), count: number.of("1") })
+}
+
 fn chosen(lines: Str, energies: Str) -> Layout {
-  points = energies.words().map(word => Point { energy: number.of(word), count: number.of("1") })
-  choose(Spectrum(headers.of(lines.words().list()), points))
+  choose(Spectrum(headers.of(lines.words().list()), points_at(energies)))
 }
 
 fn header_for(lines: Str, energies: Str) -> Text {
@@ -29,6 +32,30 @@ test header_for {
 test "each value that's replaced is reported" {
   expect chosen("#DATATYPE:XY #XPERCHAN:3 #OFFSET:5", "5 7").changes == [
     Change { keyword: "DATATYPE", was: "XY", now: "Y" },
+    Change { keyword: "XPERCHAN", was: "3", now: "2" },
+  ]
+}
+
+// Leaves out FORMAT and VERSION, and the padding.
+fn fitted(lines: Str, energies: Str) -> Text {
+  layout = fit(headers.of(lines.words().list()), points_at(energies), Required.standard())
+  layout.header.entries[2..].map(entry => entry.line().replace(" ", "")).join(" ")
+}
+
+test fitted {
+  "", "5 7 9"                  => "#NPOINTS:3 #NCOLUMNS:1 #DATATYPE:Y #XPERCHAN:2 #OFFSET:5"
+  "", "5e0 4 2.25"             => "#NPOINTS:3 #NCOLUMNS:1 #DATATYPE:XY #XPERCHAN:-1.00 #OFFSET:5e0"
+  "", "5"                      => "#NPOINTS:1 #NCOLUMNS:1 #DATATYPE:Y #XPERCHAN:1 #OFFSET:5"
+  "", ""                       => "#NPOINTS:0 #NCOLUMNS:1 #DATATYPE:Y #XPERCHAN:1 #OFFSET:0"
+  "#XPERCHAN:3 #OFFSET:2", "5" => "#NPOINTS:1 #NCOLUMNS:1 #DATATYPE:Y #XPERCHAN:3 #OFFSET:5"
+  "#NPOINTS:3. #NCOLUMNS:2 #DATATYPE:xy #XPERCHAN:2.0 #OFFSET:?", "5 7 8" => "#NPOINTS:3. #NCOLUMNS:2 #DATATYPE:xy #XPERCHAN:2.0 #OFFSET:5"
+}
+
+test "fitting a header reports its corrections, and not its additions" {
+  header = headers.of(["#NPOINTS: 6.", "#DATATYPE: Y", "#XPERCHAN: 3"])
+  expect fit(header, points_at("5 7 8"), Required.standard()).changes == [
+    Change { keyword: "NPOINTS", was: "6.", now: "3" },
+    Change { keyword: "DATATYPE", was: "Y", now: "XY" },
     Change { keyword: "XPERCHAN", was: "3", now: "2" },
   ]
 }

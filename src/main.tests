@@ -221,6 +221,41 @@ test "--set supplies a missing keyword, and isn't reported" with scenarios {
   })
 }
 
+const net_csv = "keV,Net\n7.46,266.5\n7.47,736.0\n7.48,250.5\n"
+
+fn with_crlf(text: Str) -> Text { text.replace("\n", "\r\n") + "\r\n" }
+
+test "settings alone can give two columns a whole header, but no owner is made up" with scenarios {
+  file = with_crlf("""
+    #FORMAT      : EMSA/MAS Spectral Data File
+    #VERSION     : 1.0
+    #TITLE       : Nickel
+    #DATE        : 06-JAN-2027
+    #TIME        : 09:30
+    #OWNER       : lab
+    #NPOINTS     : 3
+    #NCOLUMNS    : 1
+    #XUNITS      : keV
+    #YUNITS      : counts
+    #DATATYPE    : Y
+    #XPERCHAN    : 0.01
+    #OFFSET      : 7.46
+    #SIGNALTYPE  : EDS
+    #SPECTRUM    : Spectral Data Starts Here
+    266.5,
+    736.0,
+    250.5,
+    """)
+  command = "from-csv --set SIGNALTYPE=EDS --set YUNITS=counts --set XUNITS=keV --set OWNER=lab"
+    + " --set TITLE=Nickel --set TIME=09:30 --set DATE=06-JAN-2027"
+  with_tool(() => {
+    expect run_command(command, input: net_csv)
+      == CommandResult { stdout: "{file}#ENDOFDATA   : \r\n" }
+    expect run_command(command.replace(" --set OWNER=lab", ""), input: net_csv)
+      == refused("required keyword #OWNER is missing")
+  })
+}
+
 test "a wrong setting exits with 2, and so does one for to-csv" with scenarios {
   with_tool(() => {
     arguments = each("OWNER", "OFFSET=1", "CHECKSUM=1", "A=1 --set a=2", "'A=1\n#B: 2'")
