@@ -1,4 +1,5 @@
-// Reads a CSV under the header that the user asks for with --set.
+// Reads a CSV under the header that the user asks for with --header and --set.
+import ./header { Header }
 import ./layout { Change }
 import ./required { Required }
 import ./setting { Setting }
@@ -8,12 +9,13 @@ import ./spectrum { Spectrum }
 // Returns the spectrum, and the header values that had to change.
 pub fn spectrum_of(
   take rows: Sheet,
+  take borrowed: Header?,
   settings: [Setting],
   required: Required,
 ) -> (Spectrum, List<Change>) {
   var changes = List<Change>()
   if not rows.has_header_rows() {
-    fitted = layout.fit(rows.header, rows.points, required)
+    fitted = layout.fit(borrowed else Header.new(), rows.points, required)
     rows.header = fitted.header
     changes = fitted.changes
   }

@@ -3,7 +3,7 @@ fn header_with(rows: Str, arguments: Str, list: Str) -> Text {
   settings = setting.parse_all(arguments.split('|').map(argument => Text(argument)))
   read = sheet.parse(rows.replace("|", "\n"))
   required = Required.parse(list)
-  (amended, _) = spectrum_of(read, settings, required) catch e { return e.message() }
+  (amended, _) = spectrum_of(read, none, settings, required) catch e { return e.message() }
   amended.header.entries.map(entry => entry.line()).join("|")
 }
 

@@ -4,6 +4,7 @@ part round_trip
 import ./amend
 import ./emsa
 import ./emsa_text
+import ./header { Header }
 import ./header_text
 import ./layout { Change }
 import ./number
@@ -48,18 +49,32 @@ pub fn run(direction: Direction, input: [u8], required: Required) -> Converted {
   }
 }
 
-// Converts a CSV under the header that --set asks for.
-pub fn run_amended(input: [u8], settings: [Setting], required: Required) -> Converted {
+// All that's kept of the file that --header names. It has none of that file's points.
+pub type Borrowed { header: Header, encoding: Encoding }
+
+pub fn borrow(file: [u8]) -> Borrowed {
+  (text, encoding) = decode(file)
+  Borrowed { header: emsa.read(text, Required.nothing()).header, encoding }
+}
+
+// Converts a CSV under the header that --header and --set ask for.
+pub fn run_amended(
+  input: [u8],
+  borrowed: Borrowed?,
+  settings: [Setting],
+  required: Required,
+) -> Converted {
   (text, input_encoding) = decode(input)
   rows = sheet.parse(text)
+  if borrowed is not none and rows.has_header_rows() { fail Refusal.has_header_rows }
 
   // Only header lines can have more than ASCII, so the output has the encoding of their file.
-  encoding = if rows.has_header_rows() { input_encoding } else { :utf8 }
+  encoding = borrowed?.encoding else if rows.has_header_rows() { input_encoding } else { :utf8 }
   if encoding is :latin1 and settings.first_where(given => not given.is_ascii()) is some(given) {
     fail Refusal.setting_not_ascii(given.entry.keyword)
   }
 
-  (amended, corrections) = amend.spectrum_of(rows, settings, required)
+  (amended, corrections) = amend.spectrum_of(rows, borrowed?.header, settings, required)
   (written, changes) = emsa.write(amended)
   Converted { bytes: encode(written, encoding), changes: corrections + changes }
 }

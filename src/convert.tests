@@ -152,7 +152,7 @@ test "a micro sign stays in its own encoding" {
 }
 
 fn amended(input: [u8], argument: Text) -> List<u8> {
-  run_amended(input, setting.parse_all([argument]), Required.parse("")).bytes
+  run_amended(input, none, setting.parse_all([argument]), Required.parse("")).bytes
 }
 
 test "a setting has to be ASCII just if the header's file isn't UTF-8" {
@@ -163,6 +163,22 @@ test "a setting has to be ASCII just if the header's file isn't UTF-8" {
 
   // No header comes from this file.
   expect amended(concat(["keV,per ", [0xB5], "s\n1,2\n"]), "OWNER=Zoë").contains(": Zoë\r\n")
+}
+
+test "a borrowed header keeps its own encoding, whatever the CSV's is" {
+  micros: List<List<u8>> = [[0xB5], [0xC2, 0xB5]]
+  spot = concat(["#SPOT: 2 ", each(micros), "m\r\n"])
+  borrowed = borrow(concat([spot, "#DATATYPE: XY\n#SPECTRUM:\n#ENDOFDATA:\n"]))
+  input = concat(["keV,per ", each(micros), "s\n1,2\n"])
+  nothing = Required.nothing()
+  expect run_amended(input, borrowed, [], nothing).bytes.starts_with(spot)
+
+  settings = setting.parse_all(["OWNER=Zoë"])
+  if spot.utf8() is none {
+    expect run_amended(input, borrowed, settings, nothing) fails :setting_not_ascii("OWNER")
+  } else {
+    expect run_amended(input, borrowed, settings, nothing).bytes.contains(": Zoë\r\n")
+  }
 }
 
 const counts_msa: [u8] = embed "../samples/counts.msa"

@@ -19,7 +19,8 @@ data Options {
 }
 
 data HeaderOptions {
-  set: List<Text> = [],  // give a keyword this value, adding its line if there's none
+  header: cli.File? = none,  // an EMSA/MAS file whose header to borrow, if the CSV has none
+  set: List<Text> = [],      // give a keyword this value, adding its line if there's none
 }
 
 Command is cli.Cli
@@ -28,9 +29,14 @@ Options is cli.Cli {
   file as "FILE", out as "-o --out FILE", required as "-r --required KEYWORD,..."
 }
 
-HeaderOptions is cli.Cli { set as "--set KEYWORD=VALUE" }
+HeaderOptions is cli.Cli { header as "--header FILE", set as "--set KEYWORD=VALUE" }
 
-type Failure = refused(Refusal) | unreadable(io.Error) | unwritable(io.Error) | output_is_input
+type Failure =
+  | refused(file: Text, reason: Refusal)
+  | unreadable(io.Error)
+  | unwritable(io.Error)
+  | output_is_input
+  | output_is_borrowed
 
 // Standard input is a file after `< FILE`, and a stream if it's a pipe or a terminal.
 type Input = named(Path) | redirected(io.File) | stream
@@ -61,7 +67,13 @@ claim never uses files except [files.read, io.save_or_print]
 claim never uses io.save_or_print except [run]
 claim never uses Stdout except [io.save_or_print, cli.read, cli.report]  // The last two give help.
 
-fn run(direction: Direction, required: Required, settings: [Setting], options: Options) {
+fn run(
+  direction: Direction,
+  required: Required,
+  header_file: cli.File?,
+  settings: [Setting],
+  options: Options,
+) {
   // A file that's refused produces no output.
   claim before io.save_or_print(_, _) { convert.run returned _ or convert.run_amended returned _ }
 
@@ -82,14 +94,15 @@ fn run(direction: Direction, required: Required, settings: [Setting], options: O
     if is_same { fail Failure.output_is_input }
   }
 
+  borrowed = if header_file is some(file) { borrow(file, options.out?.path()) } else { none }
   output = {
-    if settings.is_empty() {
+    if borrowed is none and settings.is_empty() {
       convert.run(direction, bytes, required)
     } else {
-      convert.run_amended(bytes, settings, required)
+      convert.run_amended(bytes, borrowed, settings, required)
     }
   } catch e {
-    fail Failure.refused(e)
+    fail Failure.refused(input_name(options), e)
   }
 
   io.save_or_print(options.out?.path(), add => add(output.bytes)) catch e {
@@ -97,6 +110,16 @@ fn run(direction: Direction, required: Required, settings: [Setting], options: O
   }
 
   for change in output.changes { say("{input_name(options)}: {change.message()}") }
+}
+
+fn borrow(file: cli.File, out: Path?) -> convert.Borrowed {
+  bytes = io.reader(file.path()).read_all() catch e { fail Failure.unreadable(e) }
+  if out is some(target) {
+    is_same = io.is_same_file(file.path(), target) catch e { fail Failure.unwritable(e) }
+    if is_same { fail Failure.output_is_borrowed }
+  }
+
+  convert.borrow(bytes) catch e { fail Failure.refused(file.text(), e) }
 }
 
 // The system has said that standard input is a stream, or that its file isn't the one at this path.
@@ -136,12 +159,17 @@ fn main() -> u8 {
     return cli.report(cli.invalid("emsa", e.message))
   }
 
-  run(direction, required, settings, options) catch failure {
+  if header_options.header?.text() == "-" {
+    return cli.report(cli.invalid("emsa", "--header can't be standard input"))
+  }
+
+  run(direction, required, header_options.header, settings, options) catch failure {
     return match failure {
-      :refused(refusal) => report(1, "{input_name(options)}: {refusal.message()}")
+      :refused(file, refusal) => report(1, "{file}: {refusal.message()}")
       :unreadable(e) => report(2, "can't read {e}")
       :unwritable(e) => report(3, "can't write {e}")
       :output_is_input => report(2, "--out names the input file")
+      :output_is_borrowed => report(2, "--out names the --header file")
     }
   }
 

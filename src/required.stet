@@ -14,6 +14,8 @@ pub fn Required.standard() -> Required {
   }
 }
 
+pub fn Required.nothing() -> Required { Required { keywords: [] } }
+
 pub table ListFault | message: LogLine {
   not_a_keyword     | "--required takes keywords, without units, that are separated by commas"
   repeated          | "--required lists a keyword twice"
