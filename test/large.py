@@ -11,9 +11,9 @@ POINTS = 200_000
 OFFSET, STEP = "-4.7512E+02", "0.0100001"
 
 
-def convert(command, text):
+def convert(command, text, *options):
     done = subprocess.run(
-        [os.environ["PROGRAM"], command, "--required", "NPOINTS"],
+        [os.environ["PROGRAM"], command, "--required", "NPOINTS", *options],
         input=text.encode(), capture_output=True, check=True, timeout=120)
     return done.stdout.decode()
 
@@ -40,3 +40,15 @@ uneven = f"{start}1,{last_count}"
 pairs = convert("from-csv", uneven)
 assert "#DATATYPE: XY\r\n" in pairs
 assert points_in(convert("to-csv", pairs)) == points_in(uneven)
+
+# Cropped to two columns, the points get their header back from the original, in either layout.
+with open("original.msa", "w", newline="") as file:
+    file.write(original)
+for whole, datatype in (sheet, "Y"), (uneven, "XY"):
+    cropped = "energy,count\n" + "".join(whole.splitlines(keepends=True)[-(POINTS - 10):])
+    restored = convert("from-csv", cropped, "--header", "original.msa", "--set", "TITLE=cropped")
+    assert restored.splitlines()[:9] == [
+        "#FORMAT      : EMSA/MAS Spectral Data File", "#VERSION     : 1.0", "#TITLE       : cropped",
+        f"#NPOINTS: {POINTS - 10}", "#NCOLUMNS    : 1", f"#DATATYPE: {datatype}",
+        f"#XPERCHAN: {STEP}", f"#OFFSET: {expected[10][0]}", "#SPECTRUM:"]
+    assert points_in(convert("to-csv", restored)) == points_in(whole)[10:]

@@ -43,3 +43,19 @@ done
 
 "$PROGRAM" to-csv -o /dev/stdout < in.msa | cmp - "$samples/counts.csv"
 "$PROGRAM" from-csv --required '' -o /dev/null < /dev/null
+
+# The README's job, from two columns to a valid file.
+"$PROGRAM" from-csv "$samples/net.csv" --header in.msa --set 'TITLE=Nickel oxide, net' -o net.msa
+"$PROGRAM" to-csv net.msa > net.csv
+grep -q 'Nickel oxide, net' net.csv
+test "$(tail -n 4 net.csv)" = "$(tail -n 4 "$samples/net.csv")"
+
+# The borrowed file isn't overwritten under any name.
+ln in.msa hard.msa
+for arguments in "in.msa -o link.csv" "link.csv -o in.msa" "in.msa -o hard.msa"; do
+  code=0
+  "$PROGRAM" from-csv "$samples/net.csv" --header $arguments 2> err || code=$?
+  cmp in.msa "$samples/counts.msa"
+  test "$code" = 2
+  grep -q 'names the --header file' err
+done
