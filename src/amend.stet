@@ -1,10 +1,28 @@
 // Reads a CSV under the header that the user asks for with --header and --set.
 import ./header { Header }
+import ./header_text { is_usable, without }
 import ./layout { Change }
 import ./required { Required }
 import ./setting { Setting }
 import ./sheet { Sheet }
 import ./spectrum { Spectrum }
+import ./unit_text
+
+// The lines that the header starts from.
+pub spec fn source_lines(rows: Sheet, borrowed: Header?) -> [[u8]] {
+  if rows.row_keywords.size > 0 { rows.header.lines() } else { borrowed?.lines() else [] }
+}
+
+// The keywords whose lines may be corrected, added or set.
+pub spec fn open_keywords(rows: Sheet, borrowed: Header?, settings: [Setting]) -> [[u8]] {
+  corrected: [[u8]] = if rows.row_keywords.size > 0 {
+    ["NCOLUMNS", "DATATYPE", "XPERCHAN", "OFFSET"]
+  } else {
+    layout.fitted_keywords(source_lines(rows, borrowed))
+  }
+
+  corrected + settings.map(setting => setting.entry.keyword.bytes)
+}
 
 // Returns the spectrum, and the header values that had to change.
 pub fn spectrum_of(
@@ -13,15 +31,42 @@ pub fn spectrum_of(
   settings: [Setting],
   required: Required,
 ) -> (Spectrum, List<Change>) {
+  proved require if borrowed is some(header) { is_usable(header.lines()) }
+
+  spec source = source_lines(old rows, old borrowed)
+  spec open = open_keywords(old rows, old borrowed, settings)
+  claim if succeeds { result.0.points == (old rows).points }
+  claim if succeeds {
+    without(result.0.header.lines(), open) == without(source, open)
+  }
+
+  // The checks are of the header as it ends up.
+  claim if succeeds {
+    required.is_met_by(result.0.header.keywords())
+      and not unit_text.is_mixed(result.0.header.lines(), (old rows).column_name)
+  }
+
   var changes = List<Change>()
   if not rows.has_header_rows() {
     fitted = layout.fit(borrowed else Header.new(), rows.points, required)
+    proof header_text.without_more(
+      source,
+      fitted.header.lines(),
+      layout.fitted_keywords(source),
+      open,
+    )
     rows.header = fitted.header
     changes = fitted.changes
   }
 
+  prove without(rows.header.lines(), open) == without(source, open)
   for setting in settings {
+    invariant without(rows.header.lines(), open) == without(source, open)
+
+    spec before = rows.header.lines()
+    prove open.has(setting.entry.keyword)
     rows.header.put(setting.entry, required.following(setting.entry.keyword))
+    proof header_text.without_more(before, rows.header.lines(), [setting.entry.keyword.bytes], open)
     drop_repeats(edit rows.row_keywords, setting.entry.keyword)
   }
 

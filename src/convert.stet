@@ -51,8 +51,14 @@ pub fn run(direction: Direction, input: [u8], required: Required) -> Converted {
 
 // All that's kept of the file that --header names. It has none of that file's points.
 pub type Borrowed { header: Header, encoding: Encoding }
+  claim header_text.is_usable(@header.lines())
 
 pub fn borrow(file: [u8]) -> Borrowed {
+  spec lines = emsa_text.lines_in(decode(file).0)
+  claim succeeds == emsa_text.is_acceptable(lines, Required.nothing())
+  claim if succeeds { result.header.lines() == emsa_text.header(lines) }
+  claim if succeeds and is_utf8(file) { result.encoding is :utf8 }
+
   (text, encoding) = decode(file)
   Borrowed { header: emsa.read(text, Required.nothing()).header, encoding }
 }
@@ -64,6 +70,15 @@ pub fn run_amended(
   settings: [Setting],
   required: Required,
 ) -> Converted {
+  spec source = decode(input).0
+  claim if borrowed is not none and sheet_text.header_size(sheet_text.rows_in(source)) > 0 { fails }
+  claim if succeeds and is_utf8(input) and (borrowed?.encoding else :utf8) is :utf8 {
+    result.bytes
+      == emsa.write(
+        amend.spectrum_of(sheet.parse(source), borrowed?.header, settings, required).0
+      ).0
+  }
+
   (text, input_encoding) = decode(input)
   rows = sheet.parse(text)
   if borrowed is not none and rows.has_header_rows() { fail Refusal.has_header_rows }

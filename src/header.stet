@@ -1,7 +1,7 @@
 // A spectrum's keyword lines, each kept as it was written.
 part proofs/header
 
-import ./header_text { is_carried, is_one_line, is_word, values }
+import ./header_text { changes_only, is_carried, is_one_line, is_word, values }
 import ./refusal { Refusal }
 
 // The standard puts the colon in column 14.
@@ -187,6 +187,7 @@ pub fn Header.need(self, keyword: Str) -> Str {
 pub fn Header.set(edit self, keyword: Str, value: Str) {
   proved require is_plain(keyword), is_carried(keyword), is_word(value)
   claim header_text.sets_only((old self).lines(), @lines(), keyword, value)
+  claim changes_only((old self).lines(), @lines(), keyword)
   claim @entries.size >= (old @entries).size
   claim every at, entry in old @entries { entry.keyword == keyword or @entries[at] == entry }
   claim every at, entry in old @entries { @entries[at].label == entry.label }
@@ -207,23 +208,49 @@ pub fn Header.set(edit self, keyword: Str, value: Str) {
 
 // Adds a line just before the first that has one of the following keywords, or else at the end.
 fn Header.insert(edit self, take entry: Entry, following: [Text]) {
+  proved require is_carried(entry.keyword),
+    every other in @entries { other.keyword != entry.keyword }
+  claim changes_only((old self).lines(), @lines(), (old entry).keyword)
+  claim header_text.sets_only(
+    (old self).lines(),
+    @lines(),
+    (old entry).keyword,
+    (old entry).rest.trim(),
+  )
+
   at = @entries.find_where(other => following.has(other.keyword)) else @entries.size
+  proof inserting_an_entry(@entries, at, entry)
   @entries.insert(at, entry)
 }
 
 // Inserts a line, unless there's one with this keyword.
 pub fn Header.supply(edit self, keyword: Str, value: Str, following: [Text]) {
+  proved require is_plain(keyword), is_carried(keyword), is_one_line(value)
+  claim if values((old self).lines(), keyword).size > 0 {
+    self == old self
+  } else {
+    changes_only((old self).lines(), @lines(), keyword)
+      and header_text.sets_only((old self).lines(), @lines(), keyword, (" " + value.bytes).trim())
+  }
+
+  proof values_of_entries(@entries, keyword)
   if @entries.any(entry => entry.keyword == keyword) { return }
   @insert(Entry.standard(keyword, value), following)
 }
 
 // Leaves just one line with this entry's keyword, which has its value. That's the first such line,
 // with its name and unit, or else the entry itself is inserted.
-pub fn Header.put(edit self, take entry: Entry, following: [Text]) {
+pub fn Header.put(edit self, entry: Entry, following: [Text]) {
+  proved require is_carried(entry.keyword)
+  claim changes_only((old self).lines(), @lines(), entry.keyword)
+
   match @entries.find_where(other => other.keyword == entry.keyword) {
     some(at) => {
+      proof label_decides_keyword(@entries[at].bytes(), entry.rest)
       first = Entry { ..@entries[at], rest: entry.rest }
       @entries.retain(other => other.keyword != entry.keyword)
+      proof dropping_entries(old @entries, entry.keyword)
+      proof inserting_an_entry(@entries, at, first)
       @entries.insert(at, first)
     }
     none => @insert(entry, following)

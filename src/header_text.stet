@@ -95,6 +95,18 @@ pub spec fn values(lines: [[u8]], name: [u8]) -> [[u8]] {
   lines.filter(line => keyword(line) == name).map(line => rest(line).trim())
 }
 
+// The lines that have none of these keywords, in their order.
+pub spec fn without(lines: [[u8]], names: [[u8]]) -> [[u8]] {
+  lines.filter(line => not names.has(keyword(line)))
+}
+
+// Apart from those with this keyword, the lines are the same, byte for byte and in order.
+pub spec fn changes_only(before: [[u8]], after: [[u8]], name: [u8]) -> Bool {
+  every names: [[u8]] {
+    if names.has(name) { without(after, names) == without(before, names) }
+  }
+}
+
 // The keywords of a file that has these lines before its SPECTRUM line.
 pub spec fn keywords(lines: [[u8]]) -> [[u8]] {
   lines.map(line => keyword(line)) + ["SPECTRUM", "ENDOFDATA"]
@@ -130,4 +142,17 @@ pub spec fn has_datatype(lines: [[u8]], name: [u8]) -> Bool {
 // Returns none unless just one line has the keyword, and its value is a numeral.
 pub spec fn numeral_for(lines: [[u8]], name: [u8]) -> [u8]? {
   if values(lines, name) is [value] and numeral.is_valid(value) { value } else { none }
+}
+
+proof fn without_twice(lines: [[u8]], few: [[u8]], many: [[u8]]) {
+  require every name in few { many.has(name) }
+  claim without(without(lines, few), many) == without(lines, many)
+}
+
+pub proof fn without_more(before: [[u8]], after: [[u8]], few: [[u8]], many: [[u8]]) {
+  require without(after, few) == without(before, few), every name in few { many.has(name) }
+  claim without(after, many) == without(before, many)
+
+  without_twice(before, few, many)
+  without_twice(after, few, many)
 }

@@ -3,7 +3,7 @@ part proofs/layout
 
 import ./axis
 import ./header { Header, is_plain }
-import ./header_text { declares_size, is_carried, is_usable, is_word, numeral_for, values }
+import ./header_text { declares_size, is_carried, is_usable, is_word, numeral_for, values, without }
 import ./number { Number }
 import ./numeral
 import ./required { Required }
@@ -82,14 +82,33 @@ pub fn choose(spectrum: Spectrum) -> Layout {
   layout
 }
 
+// The keywords whose lines `fit` may correct or add.
+pub spec fn fitted_keywords(lines: [[u8]]) -> [[u8]] {
+  described: [[u8]] = ["NPOINTS", "NCOLUMNS", "DATATYPE", "XPERCHAN", "OFFSET"]
+  described
+    + (if values(lines, "FORMAT").size == 0 { ["FORMAT"] } else { [] })
+    + if values(lines, "VERSION").size == 0 { ["VERSION"] } else { [] }
+}
+
 // Makes a header describe points that it wasn't written for. Unlike `choose`, this counts them,
 // gives pairs an offset and a step too, and adds each missing line in its place.
 pub fn fit(take header: Header, points: [Point], required: Required) -> Layout {
+  proved require is_usable(header.lines())
+
+  spec before = (old header).lines()
+  claim if succeeds {
+    without(result.header.lines(), fitted_keywords(before))
+      == without(before, fitted_keywords(before))
+  }
+
   energies = points.map(point => point.energy)
   is_y_only = axis.spacing(energies) is not :uneven
   offset = energies.first()
   step = axis.first_gap(energies)
 
+  proof small_numerals()
+  proof if offset is some(first) { numeral.is_one_word(first.text) }
+  proof if step is some(gap) { numeral.is_one_word(gap.text) }
   var layout = Layout { is_y_only, header }
   layout.supply("FORMAT", "EMSA/MAS Spectral Data File", required)
   layout.supply("VERSION", "1.0", required)
@@ -100,6 +119,9 @@ pub fn fit(take header: Header, points: [Point], required: Required) -> Layout {
   layout.supply("OFFSET", offset?.text else "0", required)
 
   layout.describe_size(points.size)
+  spec counted = layout.header
+  prove without(counted.lines(), fitted_keywords(before))
+    == without(before, fitted_keywords(before))
   if is_y_only {
     layout.describe_counts(offset, step)
   } else {
@@ -108,14 +130,30 @@ pub fn fit(take header: Header, points: [Point], required: Required) -> Layout {
     layout.set_number("OFFSET", offset, "0")
   }
 
+  proof corrections_keep_other_lines(counted, layout.header)
+  proof other_lines_decide(counted.lines(), layout.header.lines(), fitted_keywords(before))
   layout
 }
 
 fn Layout.supply(edit self, keyword: Str, value: Str, required: Required) {
+  proved require is_plain(keyword), is_carried(keyword), header_text.is_one_line(value)
+  proved require is_usable(@header.lines()), keyword != "NCOLUMNS" or value == "1"
+
+  spec before = (old @header).lines()
+  claim is_usable(@header.lines())
+  claim if values(before, keyword).size > 0 { @header == old @header }
+  claim header_text.changes_only(before, @header.lines(), keyword)
+  claim keyword == "VERSION" or values(@header.lines(), "VERSION") == values(before, "VERSION")
+
+  proof small_numerals()
   @header.supply(keyword, value, required.following(keyword))
 }
 
 fn Layout.describe_size(edit self, size: Size) {
+  proved require is_usable(@header.lines())
+  claim is_usable(@header.lines())
+  claim header_text.changes_only((old @header).lines(), @header.lines(), "NPOINTS")
+
   was = @header.need("NPOINTS")
   if number.parse(was)?.to_int() == size { return }
   @changes.push(Change { keyword: "NPOINTS", was, now: "{size}" })

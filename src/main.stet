@@ -87,6 +87,14 @@ fn run(
     }
   }
 
+  // Nor is the borrowed file.
+  claim before io.save_or_print(out, _) {
+    if out is some(target) and header_file is some(file) {
+      io.is_same_file(file.path(), target) returned false
+    }
+  }
+
+  lender = header_file.map(file => (Text(file.text()), read_header_file(file, options.out?.path())))
   input = Input.open(options.file?.path()) catch e { fail Failure.unreadable(e) }
   bytes = input.read_all() catch e { fail Failure.unreadable(e) }
   if options.out?.path() is some(target) {
@@ -94,7 +102,12 @@ fn run(
     if is_same { fail Failure.output_is_input }
   }
 
-  borrowed = if header_file is some(file) { borrow(file, options.out?.path()) } else { none }
+  borrowed = if lender is some((name, contents)) {
+    convert.borrow(contents) catch e { fail Failure.refused(name, e) }
+  } else {
+    none
+  }
+
   output = {
     if borrowed is none and settings.is_empty() {
       convert.run(direction, bytes, required)
@@ -112,14 +125,14 @@ fn run(
   for change in output.changes { say("{input_name(options)}: {change.message()}") }
 }
 
-fn borrow(file: cli.File, out: Path?) -> convert.Borrowed {
+fn read_header_file(file: cli.File, out: Path?) -> List<u8> {
   bytes = io.reader(file.path()).read_all() catch e { fail Failure.unreadable(e) }
   if out is some(target) {
     is_same = io.is_same_file(file.path(), target) catch e { fail Failure.unwritable(e) }
     if is_same { fail Failure.output_is_borrowed }
   }
 
-  convert.borrow(bytes) catch e { fail Failure.refused(file.text(), e) }
+  bytes
 }
 
 // The system has said that standard input is a stream, or that its file isn't the one at this path.

@@ -53,6 +53,36 @@ pub fn sheet_comes_back(csv: Str, required: Required) -> ProofOnly<Bool> {
   proof_only(is_kept(first, last))
 }
 
+// What's written with --header or --set is accepted back. It has the CSV's points, and the header's
+// own lines but for those that may be set or corrected.
+pub fn amended_sheet_comes_back(
+  csv: Str,
+  header_file: Str?,
+  settings: [Setting],
+  required: Required,
+) -> ProofOnly<Bool> {
+  claim succeeds and result
+
+  borrowed = header_file.map(file => borrow(file)) catch _ { return proof_only(true) }
+  there = run_amended(csv, borrowed, settings, required) catch _ { return proof_only(true) }
+  rows = sheet.parse(decode(csv).0)
+  spec source = amend.source_lines(rows, borrowed?.header)
+  spec open = amend.open_keywords(rows, borrowed?.header, settings)
+  spec points = rows.points
+  first = amend.spectrum_of(rows, borrowed?.header, settings, required).0
+  file = emsa.write(first).0
+  prove decode(there.bytes).0 == file
+  _ = run(:to_csv, there.bytes, required)
+  last = emsa.read(decode(there.bytes).0, required)
+  proof data_decides_points(emsa_text.lines_in(file), points, last.points)
+
+  proof layout.other_lines_decide(first.header.lines(), last.header.lines(), open)
+  proof_only(
+    has_same_points(points, last.points)
+      and header_text.without(last.header.lines(), open) == header_text.without(source, open),
+  )
+}
+
 proof fn rows_decide_points(rows: [[[u8]]], before: [Point], after: [Point]) {
   require sheet_text.has_points(rows, before), sheet_text.has_points(rows, after)
   claim after == before

@@ -1,9 +1,11 @@
 // The header values that the user gives with --set.
 import ./header { Entry, is_checksum, is_marker }
+import ./header_text { is_carried }
 import ./required { parse_keyword }
 
 // It's kept as the line that's added if the header doesn't have the keyword.
 pub type Setting { pub readonly entry: Entry }
+  claim is_carried(@entry.keyword)
 
 pub table SettingFault | message: LogLine {
   no_equals_sign       | "--set takes KEYWORD=VALUE"

@@ -86,9 +86,12 @@ proof fn replacing_an_entry(entries: [Entry], at: Int, entry: Entry, value: [u8]
   spec before = entries.map(each => each.bytes())
   spec after = entries.with_item_at(at, entry).map(each => each.bytes())
   claim header_text.sets_only(before, after, entry.keyword, value)
+  claim changes_only(before, after, entry.keyword)
 
   word_is_trimmed(value)
   prove after == before.with_item_at(at, entry.bytes())
+  prove before == before[..at] + [before[at]] + before[at + 1..]
+  prove after == before[..at] + [entry.bytes()] + before[at + 1..]
   prove header_text.keyword(entry.bytes()) == entry.keyword
   prove every other: Text {
     other == entry.keyword or values(after, other) == values(before, other)
@@ -104,6 +107,7 @@ proof fn adding_an_entry(entries: [Entry], entry: Entry, value: [u8]) {
   spec before = entries.map(each => each.bytes())
   spec after = (entries + [entry]).map(each => each.bytes())
   claim header_text.sets_only(before, after, entry.keyword, value)
+  claim changes_only(before, after, entry.keyword)
 
   word_is_trimmed(value)
   values_of_entries(entries, entry.keyword)
@@ -113,6 +117,50 @@ proof fn adding_an_entry(entries: [Entry], entry: Entry, value: [u8]) {
     other == entry.keyword or values(after, other) == values(before, other)
   } by {
     adding_a_line(before, entry.bytes(), other)
+  }
+}
+
+proof fn inserting_a_line(lines: [[u8]], at: Int, line: [u8], name: [u8]) {
+  require 0 <= at <= lines.size
+
+  spec after = values(lines[..at] + [line] + lines[at..], name)
+  claim if header_text.keyword(line) != name { after == values(lines, name) }
+  claim if header_text.keyword(line) == name and values(lines, name).size == 0 {
+    after == [header_text.rest(line).trim()]
+  }
+
+  prove lines == lines[..at] + lines[at..]
+}
+
+proof fn inserting_an_entry(entries: [Entry], at: Int, entry: Entry) {
+  require 0 <= at <= entries.size, every each in entries { each.keyword != entry.keyword }
+
+  spec before = entries.map(each => each.bytes())
+  spec after = (entries[..at] + [entry] + entries[at..]).map(each => each.bytes())
+  claim header_text.sets_only(before, after, entry.keyword, entry.rest.trim())
+  claim changes_only(before, after, entry.keyword)
+
+  values_of_entries(entries, entry.keyword)
+  prove before == before[..at] + before[at..]
+  prove after == before[..at] + [entry.bytes()] + before[at..]
+  prove header_text.keyword(entry.bytes()) == entry.keyword
+  inserting_a_line(before, at, entry.bytes(), entry.keyword)
+  prove every other: Text {
+    other == entry.keyword or values(after, other) == values(before, other)
+  } by {
+    inserting_a_line(before, at, entry.bytes(), other)
+  }
+}
+
+proof fn dropping_entries(entries: [Entry], keyword: [u8]) {
+  spec kept = entries.filter(each => each.keyword != keyword)
+  claim changes_only(entries.map(each => each.bytes()), kept.map(each => each.bytes()), keyword)
+
+  if entries.size > 0 {
+    last = entries[entries.size - 1]
+    dropping_entries(entries[..entries.size - 1], keyword)
+    prove entries == entries[..entries.size - 1] + [last]
+    prove header_text.keyword(last.bytes()) == last.keyword
   }
 }
 

@@ -65,6 +65,20 @@ pub proof fn corrections_keep_other_lines(before: Header, after: Header) {
   prove other_lines(after.lines()[size..]).size == 0
 }
 
+proof fn without_other_lines(lines: [[u8]], names: [[u8]]) {
+  require names.has("NCOLUMNS"), names.has("DATATYPE"), names.has("XPERCHAN"), names.has("OFFSET")
+  claim without(other_lines(lines), names) == without(lines, names)
+}
+
+pub proof fn other_lines_decide(before: [[u8]], after: [[u8]], names: [[u8]]) {
+  require names.has("NCOLUMNS"), names.has("DATATYPE"), names.has("XPERCHAN"), names.has("OFFSET")
+  require other_lines(after) == other_lines(before)
+  claim without(after, names) == without(before, names)
+
+  without_other_lines(before, names)
+  without_other_lines(after, names)
+}
+
 // A keyword is only added if it was missing, and then it can't have been required.
 pub proof fn corrections_keep_order(before: Header, after: Header, required: Required) {
   require corrects_only(before, after), required.is_met_by(header_text.keywords(before.lines()))
