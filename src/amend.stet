@@ -64,7 +64,6 @@ pub fn spectrum_of(
     invariant without(rows.header.lines(), open) == without(source, open)
 
     spec before = rows.header.lines()
-    prove open.has(setting.entry.keyword)
     rows.header.put(setting.entry, required.following(setting.entry.keyword))
     proof header_text.without_more(before, rows.header.lines(), [setting.entry.keyword.bytes], open)
     drop_repeats(edit rows.row_keywords, setting.entry.keyword)

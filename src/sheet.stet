@@ -128,7 +128,6 @@ pub fn parse(text: Str) -> Sheet {
     invariant is_in_header == (done <= sheet_text.header_size(all))
     invariant has_read_header(all, done, header, row_keywords)
       and has_read_points(all, done, points)
-    invariant column_name == if is_in_header { "" } else { sheet_text.energy_column_name(all) }
 
     cells = without_padding(rows.row)
     if cells.is_empty() { continue }

@@ -16,7 +16,6 @@ proof fn label_spells_keyword(label: [u8]) {
   whole = upper.trim_end_chars(header_text.spaces)
   start = header_text.unit_start(whole)
   size = header_text.keyword_of(name).size
-  prove upper.strip_prefix(header_text.keyword_of(name)) == upper[size..]
 
   // After the keyword comes no unit, or a dash, or a known unit.
   if size == whole.size {
@@ -89,7 +88,6 @@ proof fn replacing_an_entry(entries: [Entry], at: Int, entry: Entry, value: [u8]
   claim changes_only(before, after, entry.keyword)
 
   word_is_trimmed(value)
-  prove after == before.with_item_at(at, entry.bytes())
   prove before == before[..at] + [before[at]] + before[at + 1..]
   prove after == before[..at] + [entry.bytes()] + before[at + 1..]
   prove header_text.keyword(entry.bytes()) == entry.keyword
@@ -144,7 +142,6 @@ proof fn inserting_an_entry(entries: [Entry], at: Int, entry: Entry) {
   prove before == before[..at] + before[at..]
   prove after == before[..at] + [entry.bytes()] + before[at..]
   prove header_text.keyword(entry.bytes()) == entry.keyword
-  inserting_a_line(before, at, entry.bytes(), entry.keyword)
   prove every other: Text {
     other == entry.keyword or values(after, other) == values(before, other)
   } by {

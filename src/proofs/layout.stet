@@ -75,6 +75,7 @@ pub proof fn other_lines_decide(before: [[u8]], after: [[u8]], names: [[u8]]) {
   require other_lines(after) == other_lines(before)
   claim without(after, names) == without(before, names)
 
+  // Each side can be worked out from its other lines alone.
   without_other_lines(before, names)
   without_other_lines(after, names)
 }

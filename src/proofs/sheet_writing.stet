@@ -99,6 +99,7 @@ proof fn markers_stay_in_order(header: Header, has_start: Bool, has_end: Bool, r
   spec all = header_text.keywords(header.lines())
   claim if required.is_in_order(all) { required.is_in_order(found) }
 
+  // The rows are the file's keywords, less any marker that has no row.
   prove every at in 0..found.size {
     found[at] == all[at + Int(at >= header.entries.size and not has_start)]
   }
