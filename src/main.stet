@@ -172,10 +172,6 @@ fn main() -> u8 {
     return cli.report(cli.invalid("emsa", e.message))
   }
 
-  if header_options.header?.text() == "-" {
-    return cli.report(cli.invalid("emsa", "--header can't be standard input"))
-  }
-
   run(direction, required, header_options.header, settings, options) catch failure {
     return match failure {
       :refused(file, refusal) => report(1, "{file}: {refusal.message()}")
