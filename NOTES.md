@@ -64,6 +64,6 @@
 - Header text keeps its bytes, whether it's UTF-8 or an 8-bit encoding. UTF-16 is refused, as a
   missing keyword or a bad number.
 - The output has the encoding of the file that its header is from: the borrowed one, or a CSV with
-  header rows. With neither, it's UTF-8, and any setting is allowed.
+  header rows. With neither, it's UTF-8. A setting that isn't UTF-8 itself is always exit 1.
 - `--out` replaces an existing file. That can be the input's if standard input doesn't show where
   it's from: a pipe, a file that's partly read already, or one that's opened with `<>`.

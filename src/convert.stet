@@ -89,6 +89,8 @@ pub fn run_amended(
     fail Refusal.setting_not_ascii(given.entry.keyword)
   }
 
+  if not settings.all(given => given.is_utf8()) { fail Refusal.setting_not_utf8 }
+
   (amended, corrections) = amend.spectrum_of(rows, borrowed?.header, settings, required)
   (written, changes) = emsa.write(amended)
   Converted { bytes: encode(written, encoding), changes: corrections + changes }

@@ -1,4 +1,5 @@
 import decimal
+import system
 import ./number { Spelling }
 import ./refusal { Refusal }
 
@@ -163,6 +164,11 @@ test "a setting has to be ASCII just if the header's file isn't UTF-8" {
 
   // No header comes from this file.
   expect amended(concat(["keV,per ", [0xB5], "s\n1,2\n"]), "OWNER=Zoë").contains(": Zoë\r\n")
+}
+
+test "a setting that isn't UTF-8 is never written" {
+  argument = system.decode_file_name(concat(["SPOT=2 ", [0xB5], "m"]))
+  expect amended("1,2\n", argument) fails :setting_not_utf8
 }
 
 test "a borrowed header keeps its own encoding, whatever the CSV's is" {

@@ -11,6 +11,7 @@ pub type Refusal =
   | mixed_units(in_ev: Text, in_kev: Text)
   | has_header_rows
   | setting_not_ascii(keyword: Text)
+  | setting_not_utf8
   | bad_line(line: Int, fault: LineFault)
 
 pub type LineFault =
@@ -39,6 +40,7 @@ pub fn Refusal.message(self) -> Text {
     :has_header_rows => "the CSV has header rows of its own, so it can't take --header"
     :setting_not_ascii(keyword) =>
       "the setting of #{keyword} must be ASCII, since the header's file isn't UTF-8"
+    :setting_not_utf8 => "a setting isn't UTF-8"
     :bad_line(line, fault) => "line {line}: {fault.message()}"
   }
 }

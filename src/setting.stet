@@ -1,4 +1,5 @@
 // The header values that the user gives with --set.
+import system
 import ./header { Entry, is_checksum, is_marker }
 import ./header_text { is_carried }
 import ./required { parse_keyword }
@@ -45,3 +46,6 @@ fn parse(argument: Str) -> Setting {
 }
 
 pub fn Setting.is_ascii(self) -> Bool { @entry.line().is_ascii() }
+
+// In an argument, a byte that isn't UTF-8 arrives as an escape, which mustn't end up in a file.
+pub fn Setting.is_utf8(self) -> Bool { system.raw_name_bytes(@entry.line()) == @entry.line() }
