@@ -32,8 +32,74 @@ doesn't suit the energies, its DATATYPE, OFFSET, XPERCHAN or NCOLUMNS is correct
 error says so. Optional keywords are carried along untouched, and checksums are neither verified nor
 carried along.
 
+The row of column names may be left out. It can be any two cells that start with letters from A to Z,
+if the first starts with `energy` or states eV or keV. So `keV,Intensity` and `Energy,Net` pass, and
+`channel,counts` is refused.
+
 A CSV needn't end with a line break, so a cut inside its last count can't be seen. If only 503 is
 left of 5034, it converts with no warning.
+
+## Giving a processed CSV its header back
+Say that another tool has cropped samples/counts.msa, subtracted its background and saved just two
+columns, as [samples/net.csv](samples/net.csv):
+
+    eV,Net
+    531.9,12.5
+    532.0,1031.0
+    532.1,3825.5
+    532.2,2710.0
+
+Borrow the original's header, and give it a new title:
+
+    $ out/emsa from-csv samples/net.csv --header samples/counts.msa \
+        --set 'TITLE=Nickel oxide, net' -o /tmp/net.msa
+    emsa: samples/net.csv: changed #NPOINTS from "6." to "4" to suit the data
+    emsa: samples/net.csv: changed #OFFSET from "531.8" to "531.9" to suit the data
+    $ cat /tmp/net.msa
+    #FORMAT      : EMSA/MAS Spectral Data File
+    #VERSION     : 1.0
+    #TITLE       : Nickel oxide, net
+    #DATE        : 06-JAN-2027
+    #TIME        : 09:30
+    #OWNER       : Microscopy Lab
+    #NPOINTS     : 4
+    #NCOLUMNS    : 4.
+    #XUNITS      : eV
+    #YUNITS      : counts
+    #DATATYPE    : Y
+    #XPERCHAN    : 0.1
+    #OFFSET      : 531.9
+    #BEAMKV   -kV: 120.0
+    ##STAGE      : holder "B"
+    #SPECTRUM    : Spectral Data Starts Here
+    12.5, 1031.0, 3825.5, 2710.0,
+    #ENDOFDATA   :
+
+With no file to borrow from, set the six keywords that the points can't tell:
+
+    out/emsa from-csv samples/net.csv --set TITLE=NiO --set DATE=06-JAN-2027 --set TIME=09:30 \
+      --set OWNER=lab --set XUNITS=eV --set YUNITS=counts
+
+**`--header FILE`** borrows a file's header, with its SPECTRUM and ENDOFDATA lines, but never its data
+or checksums. It's exit 1 unless `to-csv --required ''` accepts FILE, or if the CSV has header rows.
+It's exit 2 if FILE is unreadable, is `-` or is the same file as `--out`.
+
+**`--set KEYWORD=VALUE`** may be repeated, and works on a CSV's own header rows too. KEYWORD is written
+as in `--required`. The first line with that keyword keeps its name, unit and place, and gets the
+value. Later ones are dropped, and if there's none, a line is added. It's exit 2 to leave out the `=`,
+set a keyword twice, include a line break, or set NPOINTS, NCOLUMNS, DATATYPE, XPERCHAN, OFFSET,
+SPECTRUM, ENDOFDATA or a checksum. A setting that isn't ASCII is exit 1 if the header's file isn't
+UTF-8.
+
+With either option, a CSV that has no header rows gets a header that describes its points. NPOINTS is
+their number, and DATATYPE and NCOLUMNS are chosen as for any CSV. OFFSET is the first energy and
+XPERCHAN is the second less the first, even for pairs. A missing FORMAT, VERSION or NCOLUMNS is filled
+in, and nothing else is made up. Corrections are reported, but settings and additions aren't.
+
+Those lines are added first, in the standard order, and then the settings, in the order given. Each
+goes just before the first line whose keyword follows it in the required list, or in the standard
+list if it isn't required, or else last. Required keywords, their order and the energy units are
+checked after that. **No unit is converted**, so `--set XUNITS=keV` only relabels the energies.
 
 ## Required keywords
 A file in either format is refused if its NPOINTS disagrees with its data, or unless it has these
@@ -63,7 +129,8 @@ states eV and another keV, the file is refused, whatever `--required` says. **On
 compared**, so `meV` or `nm` goes unnoticed beside either, and no unit is ever converted.
 
 ## What's proved and what's tested
-Proved for every UTF-8 file, which includes plain ASCII, and for every list of required keywords:
+Proved for every UTF-8 file, which includes plain ASCII, and for every list of required keywords,
+without `--header` or `--set`:
 - **A round trip loses nothing.** Starting from either format, what's written is accepted back. It
   then has the same points in the same order, with each energy's exact value and each count's
   spelling. The header lines that were read come back byte for byte and in order, apart from
@@ -77,10 +144,21 @@ Proved for every UTF-8 file, which includes plain ASCII, and for every list of r
 - **No line stands in for another keyword.** A line has a keyword only if its name is that keyword,
   followed by nothing but blanks and a unit.
 
+Proved with `--header` or `--set`, for every UTF-8 CSV and borrowed file, and every list and setting:
+- **What's written has exactly the CSV's energies and counts,** and is accepted back with the same
+  required list.
+- **The other header lines come through byte for byte and in order,** and none is added. That leaves
+  out checksums, the keywords that are set, and DATATYPE, OFFSET, XPERCHAN and NCOLUMNS. For a CSV with
+  no header rows, it also leaves out NPOINTS, and a FORMAT or VERSION that was missing.
+- **The header doesn't state both eV and keV** after the settings, counting the column's name.
+- A file can be borrowed from just when `to-csv --required ''` accepts it, and never for a CSV that
+  has header rows.
+
 Proved of the command, whatever its input:
 - The output is saved or printed only after the whole conversion has succeeded.
 - `--out` is written only after the system has said that it isn't the input's file, whether that's
-  named or given with `<`. No other code writes a file. Input from a pipe can't be traced to a file.
+  named or given with `<`, nor the borrowed file. No other code writes a file. Input from a pipe can't
+  be traced to a file.
 
 These proofs say nothing of a run that stops with a panic or runs out of memory. They judge the code
 by this project's own account of the formats, which hasn't been compared with the EMSA/MAS standard
@@ -93,7 +171,9 @@ Only tested, on samples, generated and damaged files, and 200,000 points:
   encoding them isn't proved.
 - The standard list of keywords, reading `--required` and the rest of the command line, and passing
   the input and the converted bytes along unchanged.
+- The rest of `--header` and `--set`: which settings are allowed, that a good CSV is accepted, the
+  values that are set or filled in, OFFSET and XPERCHAN for pairs, and where added lines go.
 - Which reason is given for a refusal, the reports of corrected values, and the exit codes.
 - The text on the SPECTRUM and ENDOFDATA lines, how many points go on a line, and leaving a header
   value alone when it's already right.
-- Saving the output all or nothing, and recognizing the input under another name.
+- Saving the output all or nothing, and recognizing the input or the borrowed file under another name.
