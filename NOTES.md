@@ -1,18 +1,22 @@
 # Notes
 
 ## Open questions
-- Should swapped columns be refused when the first name mentions a unit? `counts per eV,energy`
-  passes as a row of names, since its first cell states eV, and the counts are then read as energies.
+- The ticket for `--unit` doesn't mention a unit on OFFSET or XPERCHAN, as in `#OFFSET -eV`. Left
+  alone it would contradict XUNITS and break rule 9, so its word is changed too. That's so even if
+  the value isn't a number and stays as it is. Should `#XPERCHAN -eV: about 10` be refused instead?
+- `µeV` states eV, so `--unit eV` leaves such a file alone, and `--unit keV` divides by 1000 and writes
+  `µkeV`. Should `--unit` refuse it?
 
 ## Rules that must always hold
-1. A round trip never changes, drops or reorders an energy or a count.
+1. A round trip never changes, drops or reorders an energy or a count. With `--unit`, every energy is
+   exactly the same quantity as in the file, and every count keeps its spelling and its place.
 2. With counts alone, each energy is exactly the offset plus the step times its position, from zero.
 3. CSV is written back as Y-only just when its energies are evenly spaced.
 4. A file is refused if a required keyword is missing or out of order, after any settings and
    additions.
 5. A file is refused if its declared point count disagrees with its own data.
-6. An optional line never stands in for another keyword. A header line whose keyword isn't set or
-   corrected comes through byte for byte and in order, and checksums don't come through.
+6. An optional line never stands in for another keyword. A header line whose keyword isn't set,
+   corrected or converted comes through byte for byte and in order, and checksums don't come through.
 7. A refused file produces no output, and `--out` never overwrites the input's file, whether that's
    named or given with `<`, nor the file that `--header` borrows from.
 8. A file that states both eV and keV for its energies, after any settings, is never converted.
@@ -27,7 +31,10 @@
 - Only the letters A to Z make up a word, so `µeV` states eV, and `energykeV` states no unit.
 - Mixed units are the reason for a refusal only if the file has no other fault.
 - A CSV's column names aren't carried along, so a unit that's stated only there is lost.
-- CHOFFSET is carried along untouched, even when OFFSET is corrected.
+- CHOFFSET is carried along untouched, even when OFFSET is corrected or converted.
+- For `--unit`, any XUNITS line may state the file's unit, and each one that does is changed. A unit
+  on OFFSET or XPERCHAN alone isn't enough. That's the reason given only if there's no other fault.
+- `--unit` leaves an OFFSET or XPERCHAN value such as `10 eV` or `1e1000` alone, as not a number.
 - Only the required keywords' order among themselves counts. Others may come between them.
 - Without `--header` or `--set`, a CSV with no header is refused for its missing keywords. With
   `--required ''` it's converted, and gets just the keywords that its data can't be read without.
@@ -54,9 +61,11 @@
 - Only blank lines and a checksum (CHECKSUM or CRC32C) may follow ENDOFDATA.
 - A number's exponent must be within ±999. NaN and infinities are refused.
 - Counts, and the energies of pairs, keep their spelling. Rebuilt energies are plain decimals with as
-  many places as the offset or the step has.
+  many places as the offset or the step has. Energies that `--unit` rescales have the fewest places.
 - Fewer than three points are evenly spaced, and so are falling or identical energies with equal gaps.
 - A CSV's row of names may be left out. Blanks around a name don't count.
+- Columns are refused as swapped if the second name starts with `energy` and the first doesn't, even
+  if the first is just a unit, as in `keV,Energy deposited`.
 - An EMSA/MAS file may end its lines with CR LF, LF or CR, and is written with CR LF. A CSV may use
   CR LF or LF, and is written with LF. Blank lines and a byte-order mark are dropped.
 - A header line's indent is dropped in an EMSA/MAS file, borrowed or not, and refused in a CSV. A
