@@ -34,7 +34,10 @@ carried along.
 
 The row of column names may be left out. It can be any two cells that start with letters from A to Z,
 if the first starts with `energy` or states eV or keV. So `keV,Intensity` and `Energy,Net` pass, and
-`channel,counts` is refused.
+`channel,counts` is refused. The columns are refused as swapped if the second name starts with `energy`
+and the first doesn't, in any case. So `Intensity (counts/eV),Energy (eV)` is refused, and
+`Energy (eV),Energy deposited` passes. **Other swaps go unnoticed**, as with `counts per eV,E` or with
+no row of names, and the counts are then read as energies.
 
 A CSV needn't end with a line break, so a cut inside its last count can't be seen. If only 503 is
 left of 5034, it converts with no warning.

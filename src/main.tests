@@ -197,6 +197,21 @@ test "units that agree are accepted, however they're written" with scenarios {
   })
 }
 
+test "swapped columns are refused, though the counts' name states a unit" with scenarios {
+  with_tool(() => {
+    swapped = "Intensity (counts/eV),Energy (eV)\n5,100\n9,110\n4,120\n"
+    reason = `the columns look swapped: the energies must come first, not "Intensity (counts/eV)"`
+    expect run_command("from-csv --required '' {each("--set XUNITS=eV", "")}", input: swapped)
+      == refused("line 1: {reason}")
+
+    both = "Energy (eV),Energy deposited\n100,5\n110,9\n120,4\n"
+    expect run_command("from-csv --required ''", input: both) == CommandResult {
+      stdout: "#DATATYPE    : Y\r\n#XPERCHAN    : 10\r\n#OFFSET      : 100\r\n"
+        + "#SPECTRUM    : Spectral Data Starts Here\r\n5,\r\n9,\r\n4,\r\n#ENDOFDATA   : \r\n",
+    }
+  })
+}
+
 test "--set puts XUNITS right, and converts no unit" with scenarios {
   with_tool(() => {
     header = nickel_header.replace("10.", "10").replace("7460.", "7460")

@@ -22,6 +22,7 @@ pub type LineFault =
   | not_csv(csv.ErrorKind)
   | not_a_header_row
   | not_two_cells(found: Int)
+  | swapped_columns(first_name: Text)
 
 pub fn Refusal.message(self) -> Text {
   match self {
@@ -57,6 +58,8 @@ fn LineFault.message(self) -> Text {
     :not_a_header_row => "expected a header row of the form #KEYWORD,: value"
     :not_two_cells(found) =>
       "expected an energy, a comma and a count, but found {found.with_noun("cell", "cells")}"
+    :swapped_columns(first_name) =>
+      "the columns look swapped: the energies must come first, not {quoted(first_name)}"
   }
 }
 

@@ -140,6 +140,10 @@ pub fn parse(text: Str) -> Sheet {
       continue
     }
 
+    if is_in_header and are_swapped_names(cells) {
+      fail Refusal.bad_line(rows.line, :swapped_columns(cells[0].trim()))
+    }
+
     if is_in_header and are_column_names(cells) {
       column_name = cells[0]
     } else {
@@ -208,8 +212,17 @@ fn are_column_names(cells: [Text]) -> Bool {
   [first, second] = cells else return false
   starts_with_letter(first)
     and starts_with_letter(second)
-    and (first.trim().lower_ascii().starts_with("energy") or energy_unit.states_a_unit(first))
+    and (starts_with_energy(first) or energy_unit.states_a_unit(first))
+    and not are_swapped_names(cells)
 }
+
+// The counts' name may state a unit too, as "Intensity (counts/eV)" does.
+fn are_swapped_names(cells: [Text]) -> Bool {
+  [first, second] = cells else return false
+  starts_with_letter(first) and starts_with_energy(second) and not starts_with_energy(first)
+}
+
+fn starts_with_energy(cell: Str) -> Bool { cell.trim().lower_ascii().starts_with("energy") }
 
 fn starts_with_letter(cell: Str) -> Bool { cell.trim().get(0) is some(byte) and byte.is_letter() }
 

@@ -43,7 +43,7 @@ test rewritten {
 }
 
 test "only the header and the column names may be words" {
-  text = each("count,energy", "1o,2", "1,2\nenergy,count", "1,2\n#A,: b", "\"1,5\",2")
+  text = each("1,energy", "1o,2", "1,2\nenergy,count", "1,2\n#A,: b", "\"1,5\",2")
   expect read(text, Required.parse("")) fails :bad_line(_, :not_a_number(_))
 }
 
@@ -55,6 +55,20 @@ test "the columns may have any names, if the first is for energies" {
 test "other words aren't taken for the columns' names" {
   names = each("channel,counts", "meV,counts", "keVs,n", "(keV),n", "1 eV,n", "keV,5", "energy,µ")
   expect read("{names}\n1,2", Required.parse("")) fails :bad_line(1, :not_a_number(_))
+}
+
+test "columns are swapped if only the second name starts with energy" {
+  first = each("count", "counts per eV", "keV", "Net energy (eV)")
+  second = each("energy", " ENERGY (eV)", "Energyloss")
+  expect read("{each("", "#A,: b")}\n{first},{second}\n1,2", Required.parse("")) fails :bad_line(
+    2,
+    :swapped_columns(_),
+  )
+}
+
+test "other names pass, even if the columns are swapped" {
+  names = each(" energy,Energy", "keV,Net energy", "counts per eV,E")
+  expect rewritten("{names}\n1,2") == "energy,count\n1,2\n"
 }
 
 test "the unit in any name for the energies is compared" {

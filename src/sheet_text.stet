@@ -99,8 +99,8 @@ pub spec fn are_column_names(row: [[u8]]) -> Bool {
   row.size == 2
     and (every cell in row { 'A' <= (cell.trim().first() else ' ').upper_ascii() <= 'Z' })
     and (row[0].trim().lower_ascii().starts_with("energy")
-      or unit_text.states(row[0], "eV")
-      or unit_text.states(row[0], "keV"))
+      or (unit_text.states(row[0], "eV") or unit_text.states(row[0], "keV"))
+        and not row[1].trim().lower_ascii().starts_with("energy"))
 }
 
 pub spec fn is_point_row(row: [[u8]]) -> Bool {
