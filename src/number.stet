@@ -67,6 +67,22 @@ pub fn from_units(take units: Integer, places: Size) -> Number {
   Number { text, digits: units, places }
 }
 
+// Like `from_units`, with no more places than the value needs.
+fn shortest(take units: Integer, places: Size) -> Number {
+  if units.is_zero() { return from_units(units, 0) }
+
+  // Dividing by ten once for each zero would be slow on a long number.
+  digits = units.magnitude.decimal()
+  zeros = min(places, digits.size - digits.trim_end_chars("0").size)
+  division = units.div_rem_truncated(power_of_ten(zeros)) else panic("a power of ten is never zero")
+  from_units(division.quotient, places - zeros)
+}
+
+// Both of these return the shortest plain decimal.
+pub fn Number.times_thousand(self) -> Number { shortest(@digits.mul_int(1000), @places) }
+
+pub fn Number.over_thousand(self) -> Number { shortest(@digits, @places + 3) }
+
 // Returns the number times ten to the power `places`, which is whole.
 pub fn Number.units(self, places: Size) -> Integer {
   require places >= @places

@@ -67,6 +67,26 @@ test "a whole number may be written with a point or an exponent" {
   expect of(each("20.5", "2e-1", "1e19")).to_int() is none
 }
 
+fn scaled(text: Str) -> (Text, Text) {
+  (of(text).over_thousand().text, of(text).times_thousand().text)
+}
+
+test scaled {
+  "8020.0"               => ("8.02", "8020000")
+  "1.5E+01"              => ("0.015", "15000")
+  "-0.0"                 => ("0", "0")
+  "0e-999"               => ("0", "0")
+  "-.465"                => ("-0.000465", "-465")
+  "010000."              => ("10", "10000000")
+  "1.0010e-3"            => ("0.000001001", "1.001")
+  "+0.30000000000000004" => ("0.00030000000000000004", "300.00000000000004")
+}
+
+test "scaling goes past the largest exponents, and still reads back" {
+  expect of("1e999").times_thousand() == of("1" + "0".repeat(1002))
+  expect of("1e-999").over_thousand() == of("0." + "0".repeat(1001) + "1")
+}
+
 test "what is written reads back the same" (units: Int, places: u8) {
   written = from_units(Integer.from_int(units), places)
   expect parse(written.text) == written
@@ -113,4 +133,17 @@ test "every spelling has the value that std's decimal reader finds" (
   expect decimal.read(text, 6) == Int(millionths)
   expect of(text).has_value_of(from_units(Integer.from_int(millionths), 6))
   expect decimal.read(plain(text) else "", 6) == Int(millionths)
+}
+
+// Writes the shortest plain decimal for a count of units at these places, with std's code.
+pub fn shortest_text(units: Int, places: decimal.Places) -> Text {
+  decimal.text(units, places).without_trailing_zeros()
+}
+
+test "a scaled number is exact and shortest, however it was spelled" (
+  millionths: i32,
+  spelling: Spelling,
+) {
+  expect scaled(spelling.of(millionths))
+    == (shortest_text(millionths, 9), shortest_text(millionths, 3))
 }
