@@ -1,7 +1,17 @@
-// Refuses a file that has its energies in both eV and keV. No unit is ever converted.
+// Finds and changes the words that state eV or keV, and refuses a file that states both.
 import ./header { Entry, Header }
 import ./refusal { Refusal }
 import ./unit_text
+
+pub table Unit | symbol: Str {
+  ev           | "eV"
+  kev          | "keV"
+}
+
+pub fn Unit.parse(word: [u8]) -> Unit? {
+  if word.equals_no_case_ascii("eV") { return :ev }
+  if word.equals_no_case_ascii("keV") { :kev } else { none }
+}
 
 // The column's name is empty unless the file is a CSV that has one.
 pub fn check(header: Header, column_name: Str) {
@@ -40,10 +50,30 @@ fn states(place: Str, unit: Str) -> Bool {
   claim result == unit_text.states(place, unit)
 
   for word in place.bytes.split_where(byte => not byte.is_letter()) {
-    if word.equals_no_case_ascii("eV") or word.equals_no_case_ascii("keV") {
-      return word.equals_no_case_ascii(unit)
-    }
+    if Unit.parse(word) is not none { return word.equals_no_case_ascii(unit) }
   }
 
   false
+}
+
+// Replaces the word that states a unit, if there is one, and keeps the rest.
+pub fn restated(place: Str, unit: Unit) -> Text {
+  var start = 0
+  for word in place.bytes.split_where(byte => not byte.is_letter()) {
+    end = start + word.size
+    if Unit.parse(word) is not none { return "{place[..start]}{unit.symbol}{place[end..]}" }
+    start = end + 1
+  }
+
+  place
+}
+
+// Returns the unit that XUNITS states, on any of its lines.
+pub fn of_energies(header: Header) -> Unit? {
+  if xunits_states(header, "eV") { return :ev }
+  if xunits_states(header, "keV") { :kev } else { none }
+}
+
+fn xunits_states(header: Header, unit: Str) -> Bool {
+  header.entries.any(entry => entry.keyword == "XUNITS" and states(entry.rest, unit))
 }

@@ -34,3 +34,23 @@ test verdict {
   "#XUNITS: keV|#OFFSET: 1 eV", ""            => "accepted"
   "#XUNITS: keV|#CHOFFSET -eV: 1", ""         => "accepted"
 }
+
+test restated {
+  " Energy Loss (eV) ", :kev => " Energy Loss (keV) "
+  "KEV", :ev                 => "eV"
+  "keV (was keV)", :ev       => "eV (was keV)"
+  "level, meV or ev2", :kev  => "level, meV or keV2"
+  "Δ–E_kev·µ", :ev           => "Δ–E_eV·µ"
+  "#OFFSET -eV", :kev        => "#OFFSET -keV"
+  "energykeV", :ev           => "energykeV"
+  "", :ev                    => ""
+}
+
+fn unit_of(lines: Str) -> Unit? { of_energies(headers.of(lines.split('|').list())) }
+
+test unit_of {
+  "#xunits: Energy Loss (EV)"             => :ev
+  "#XUNITS: Energy|#XUNITS: in kev"       => :kev
+  "#XUNITS: nm|#OFFSET -eV: 1"            => none
+  "#XUNITS -eV:|##XUNITS: eV|#YUNITS: eV" => none
+}
