@@ -112,6 +112,12 @@ pub fn Entry.padded(keyword: Str, value: Str) -> Entry? {
   Entry.parse("#{keyword}".pad_end(label_width) + ": {value}")
 }
 
+// Returns this keyword's line with another label and value.
+pub fn Entry.reworded(self, label: Str, rest: Str) -> Entry {
+  if Entry.parse("{label}:{rest}") is some(entry) and entry.keyword == @keyword { return entry }
+  panic("a line that's reworded keeps its keyword")
+}
+
 pub fn Entry.line(self) -> Text { "{@label}:{@rest}" }
 
 pub fn Entry.value(self) -> Str { @rest.trim() }
@@ -204,6 +210,12 @@ pub fn Header.set(edit self, keyword: Str, value: Str) {
       proof adding_an_entry(old @entries, @entries[@entries.size - 1], value)
     }
   }
+}
+
+pub fn Header.replace(edit self, at: Size, take entry: Entry) {
+  proved require at < @entries.size, entry.keyword == @entries[at].keyword
+
+  @entries[at] = entry
 }
 
 // Adds a line just before the first that has one of the following keywords, or else at the end.

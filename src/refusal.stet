@@ -9,6 +9,7 @@ pub type Refusal =
   | bad_value(keyword: Text, value: Text, expected: Text)
   | wrong_point_count(declared: Int, found: Int)
   | mixed_units(in_ev: Text, in_kev: Text)
+  | no_energy_unit
   | has_header_rows
   | setting_not_ascii(keyword: Text)
   | setting_not_utf8
@@ -38,6 +39,7 @@ pub fn Refusal.message(self) -> Text {
       second = if in_kev == in_ev { "another {in_kev}" } else { in_kev }
       "energy units disagree: {in_ev} is in eV, but {second} is in keV"
     }
+    :no_energy_unit => "--unit needs an #XUNITS value that states eV or keV"
     :has_header_rows => "the CSV has header rows of its own, so it can't take --header"
     :setting_not_ascii(keyword) =>
       "the setting of #{keyword} must be ASCII, since the header's file isn't UTF-8"
