@@ -42,6 +42,31 @@ no row of names, and the counts are then read as energies.
 A CSV needn't end with a line break, so a cut inside its last count can't be seen. If only 503 is
 left of 5034, it converts with no warning.
 
+## Energies in eV or keV
+To plot spectra together, give them all the same unit with `to-csv --unit eV` or `--unit keV`:
+
+    $ out/emsa to-csv samples/counts.msa --unit keV
+    ...
+    #XUNITS      ,: keV
+    #YUNITS      ,: counts
+    #DATATYPE    ,: Y
+    #XPERCHAN    ,: 0.0001
+    #OFFSET      ,: 0.5318
+    ...
+    energy,count
+    0.5318,4066.
+    0.5319,3996.
+    ...
+
+The unit may be in any case, and any other is exit 2. The file's own unit is the one that its XUNITS
+value states, and it's exit 1 if that's neither. A file that's already in the unit comes out just as
+it does without the option.
+
+Otherwise each energy is multiplied or divided by 1000, exactly, and so are OFFSET and XPERCHAN if
+they're numbers. They're written as the shortest plain decimal, so `1.5E+01` eV is `0.015` keV. The
+word that states the unit is changed in XUNITS, as in `Energy Loss (keV)`, and in any unit on OFFSET
+or XPERCHAN, as in `#OFFSET -keV`. Counts and optional keywords aren't rescaled.
+
 ## Giving a processed CSV its header back
 Say that another tool has cropped samples/counts.msa, subtracted its background and saved just two
 columns, as [samples/net.csv](samples/net.csv):
@@ -102,7 +127,7 @@ in, and nothing else is made up. Corrections are reported, but settings and addi
 Those lines are added first, in the standard order, and then the settings, in the order given. Each
 goes just before the first line whose keyword follows it in the required list, or in the standard
 list if it isn't required, or else last. Required keywords, their order and the energy units are
-checked after that. **No unit is converted**, so `--set XUNITS=keV` only relabels the energies.
+checked after that. **`from-csv` converts no unit**, so `--set XUNITS=keV` only relabels the energies.
 
 ## Required keywords
 A file in either format is refused if its NPOINTS disagrees with its data, or unless it has these
@@ -129,7 +154,7 @@ A file can state its energy unit in four places: the value of any XUNITS line, t
 the unit on XPERCHAN, and the name of a CSV's energy column. A place states the first of its words
 that is `eV` or `keV`, in any case, where a word is a whole run of the letters A to Z. If one place
 states eV and another keV, the file is refused, whatever `--required` says. **Only eV and keV are
-compared**, so `meV` or `nm` goes unnoticed beside either, and no unit is ever converted.
+compared**, so `meV` or `nm` goes unnoticed beside either. Only `--unit` converts a unit.
 
 ## What's proved and what's tested
 Proved for every UTF-8 file, which includes plain ASCII, and for every list of required keywords,

@@ -4,6 +4,7 @@ part round_trip
 import ./amend
 import ./emsa
 import ./emsa_text
+import ./energy_unit { Unit }
 import ./header { Header }
 import ./header_text
 import ./layout { Change }
@@ -11,6 +12,7 @@ import ./number
 import ./numeral
 import ./refusal { Refusal }
 import ./required { Required }
+import ./rescale
 import ./setting { Setting }
 import ./sheet
 import ./sheet_text
@@ -47,6 +49,13 @@ pub fn run(direction: Direction, input: [u8], required: Required) -> Converted {
       Converted { bytes: encode(written, encoding), changes }
     }
   }
+}
+
+// Converts an EMSA/MAS file to a CSV whose energies are in the unit that --unit asks for.
+pub fn run_in_unit(input: [u8], unit: Unit, required: Required) -> Converted {
+  (text, encoding) = decode(input)
+  rescaled = rescale.in_unit(emsa.read(text, required), unit)
+  Converted { bytes: encode(sheet.write(rescaled), encoding) }
 }
 
 // All that's kept of the file that --header names. It has none of that file's points.

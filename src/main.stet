@@ -3,19 +3,24 @@ import cli
 import io
 import system
 import ./convert { Direction }
+import ./energy_unit { Unit }
 import ./refusal { Refusal }
 import ./required { Required }
 import ./setting { Setting }
 
 // Converts EMSA/MAS spectrum files to CSV and back.
 type Command =
-  | to_csv(Options)                   // convert an EMSA/MAS file to CSV
+  | to_csv(Options, UnitOptions)      // convert an EMSA/MAS file to CSV
   | from_csv(Options, HeaderOptions)  // convert CSV back to an EMSA/MAS file
 
 data Options {
   file: cli.FileOrDash?,  // the file to convert, or standard input if there's none
   out: cli.FileOrDash?,  // where to write, in place of standard output
   required: Text?,  // the keywords that the file must have, in order, in place of the standard ones
+}
+
+data UnitOptions {
+  unit: Text? = none,  // give the energies in eV or keV
 }
 
 data HeaderOptions {
@@ -28,6 +33,8 @@ Command is cli.Cli
 Options is cli.Cli {
   file as "FILE", out as "-o --out FILE", required as "-r --required KEYWORD,..."
 }
+
+UnitOptions is cli.Cli { unit as "--unit UNIT" }
 
 HeaderOptions is cli.Cli { header as "--header FILE", set as "--set KEYWORD=VALUE" }
 
@@ -70,12 +77,15 @@ claim never uses Stdout except [io.save_or_print, cli.read, cli.report]  // The 
 fn run(
   direction: Direction,
   required: Required,
+  unit: Unit?,
   header_file: cli.File?,
   settings: [Setting],
   options: Options,
 ) {
   // A file that's refused produces no output.
-  claim before io.save_or_print(_, _) { convert.run returned _ or convert.run_amended returned _ }
+  claim before io.save_or_print(_, _) {
+    convert.run returned _ or convert.run_in_unit returned _ or convert.run_amended returned _
+  }
 
   // The input's file is never overwritten, whether it's named or redirected.
   claim before io.save_or_print(out, _) {
@@ -109,7 +119,9 @@ fn run(
   }
 
   output = {
-    if borrowed is none and settings.is_empty() {
+    if unit is some(wanted) {
+      convert.run_in_unit(bytes, wanted, required)
+    } else if borrowed is none and settings.is_empty() {
       convert.run(direction, bytes, required)
     } else {
       convert.run_amended(bytes, borrowed, settings, required)
@@ -159,9 +171,15 @@ fn report(exit_code: u8, message: Str) -> u8 {
 
 fn main() -> u8 {
   command = cli.read<Command>("emsa") catch e { return cli.report(e) }
-  (direction, options, header_options) = match command {
-    :to_csv(given) => (Direction.to_csv, given, HeaderOptions {})
-    :from_csv(given, for_header) => (Direction.from_csv, given, for_header)
+  (direction, options, unit_options, header_options) = match command {
+    :to_csv(given, for_unit) => (Direction.to_csv, given, for_unit, HeaderOptions {})
+    :from_csv(given, for_header) => (Direction.from_csv, given, UnitOptions {}, for_header)
+  }
+
+  unit: Unit? = if unit_options.unit is some(name) {
+    Unit.parse(name) else return cli.report(cli.invalid("emsa", "--unit takes eV or keV"))
+  } else {
+    none
   }
 
   required = required_keywords(options) catch e {
@@ -172,7 +190,7 @@ fn main() -> u8 {
     return cli.report(cli.invalid("emsa", e.message))
   }
 
-  run(direction, required, header_options.header, settings, options) catch failure {
+  run(direction, required, unit, header_options.header, settings, options) catch failure {
     return match failure {
       :refused(file, refusal) => report(1, "{file}: {refusal.message()}")
       :unreadable(e) => report(2, "can't read {e}")

@@ -493,3 +493,85 @@ test "--header exits with 2 for a missing file, for -, and for to-csv" with scen
     expect run_command("to-csv old.msa -r '' --header grain.msa").exit_code == 2
   })
 }
+
+const loss_header = """
+  #FORMAT      : EMSA/MAS Spectral Data File
+  #VERSION     : 1.0
+  #TITLE       : Nickel K
+  #DATE        : 06-JAN-2027
+  #TIME        : 09:30
+  #OWNER       : lab
+  #NPOINTS     : 4.
+  #NCOLUMNS    : 2.
+  #XUNITS      : Energy Loss (eV)
+  #YUNITS      : counts per eV
+  #DATATYPE    : Y
+  #XPERCHAN    : 2.50
+  #OFFSET      : 995.0
+  #CHOFFSET    : -398
+  #BEAMKV   -kV: 120.0
+  """
+
+fn file_of(header: Str, data: Str) -> Text {
+  "{header}\n#SPECTRUM    : Spectral Data Starts Here\n{data}\n#ENDOFDATA   : \n"
+}
+
+test "--unit rescales counts alone, and nothing is reported" with scenarios {
+  header = loss_header.replace("(eV)", "(keV)").replace("2.50", "0.0025").replace("995.0", "0.995")
+  rows = "energy,count\n0.995,4066.\n0.9975,3996.\n1,1.204E+03\n1.0025,0.50\n"
+  with_tool(() => {
+    write_file("nickel.msa", file_of(loss_header, "4066., 3996.,\n1.204E+03, 0.50,"))
+    expect run_command("to-csv nickel.msa --unit keV")
+      == CommandResult { stdout: nickel_csv(header, rows) }
+  })
+}
+
+test "--unit rescales pairs without rounding, in any case" with scenarios {
+  header = """
+    #NPOINTS     : 5
+    #XUNITS      : KEV
+    #DATATYPE    : XY
+    #XPERCHAN    : varies
+    #OFFSET      :-4.65E-01
+    """
+  file = file_of(header, "-.465, 3\n-0.0, 12\n+0.30000000000000004, 7.\n7.46, 968\n1.5E+01, 0")
+  rows = "energy,count\n-465,3\n0,12\n300.00000000000004,7.\n7460,968\n15000,0\n"
+  sheet = nickel_csv(header.replace("KEV", "eV").replace("-4.65E-01", " -465"), rows)
+  with_tool(() => {
+    expect run_command("to-csv --required '' --unit EV", input: file)
+      == CommandResult { stdout: sheet }
+  })
+}
+
+test "--unit changes nothing in a file that's already in the unit" with scenarios {
+  header = "#XUNITS      : kev\n#DATATYPE    : Y\n#XPERCHAN    : 1.0E-02\n#OFFSET      : 7.460"
+  with_tool(() => {
+    expect run_command("to-csv --required '' --unit keV", input: file_of(header, "5, 9,"))
+      == CommandResult { stdout: nickel_csv(header, "energy,count\n7.460,5\n7.470,9\n") }
+  })
+}
+
+test "--unit refuses a file whose XUNITS states neither unit, or is missing" with scenarios {
+  file = file_of("{each("#XUNITS      : nm\n", "")}#DATATYPE    : XY", "380, 5\n381, 9")
+  with_tool(() => {
+    expect run_command("to-csv --required '' --unit eV", input: file)
+      == refused("--unit needs an #XUNITS value that states eV or keV")
+  })
+}
+
+test "--unit doesn't put mixed units right" with scenarios {
+  file = nickel_msa(nickel_with_offset("#OFFSET (keV): 7.46"))
+  with_tool(() => {
+    expect run_command("to-csv --unit {each("eV", "keV")}", input: file)
+      == refused("energy units disagree: #XUNITS is in eV, but #OFFSET is in keV")
+  })
+}
+
+test "--unit exits with 2 for any other unit, and for from-csv" with scenarios {
+  with_tool(() => {
+    wrong = run_command("to-csv counts.msa --unit {each("meV", "''", "'eV '", "'(keV)'")}")
+    expect wrong.exit_code == 2 and wrong.stdout == "" and wrong.stderr.starts_with("emsa: --unit")
+    backwards = run_command("from-csv counts.csv --unit eV")
+    expect backwards.exit_code == 2 and backwards.stdout == ""
+  })
+}
