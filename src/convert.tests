@@ -1,6 +1,6 @@
 import decimal
 import system
-import ./number { Spelling }
+import ./number { Spelling, shortest_text }
 import ./refusal { Refusal }
 
 fn to_csv(input: [u8]) -> List<u8> { run(:to_csv, input, Required.parse("")).bytes }
@@ -383,4 +383,61 @@ fn expect_units_checked(direction: Direction, input: Str, stated: [(Str, Str)]) 
   sheet = if direction is :to_csv { written.bytes } else { to_csv(written.bytes) }
   expect points_in(sheet).map(point => point.1) == ["7", "8", "9"]
   expect points_in(to_csv(from_csv(sheet))) == points_in(sheet)
+}
+
+// Text that states no unit by itself, to go before and after the word that does.
+table Frame | before: Str      | after: Str {
+  bare      | ""               | ""
+  loss      | " Energy Loss (" | ") "
+  joined    | "meV_"           | "2"
+  repeated  | "level·"         | "/ch but not eV or keV"
+}
+
+fn Frame.around(self, word: Str) -> Text { "{@before}{word}{@after}" }
+
+data Axis { is_kev: Bool, is_capital: Bool, offset: (Spelling, i32), step: (Spelling, i32) }
+
+test "--unit agrees with a slow model, and its CSV comes back" (
+  axis: Axis,
+  frames: (Frame, Frame?, Frame?),
+  rows: List<Row>,
+  is_pairs: Bool,
+  is_latin1: Bool,
+) {
+  (own, other) = if axis.is_kev { (Unit.kev, Unit.ev) } else { (Unit.ev, Unit.kev) }
+  word = if axis.is_capital { own.symbol.upper_ascii() } else { Text(own.symbol) }
+
+  // Millionths of a keV are thousandths of an eV, and millionths of an eV are billionths of a keV.
+  places: decimal.Places = if axis.is_kev { 3 } else { 9 }
+  var file = "#DATATYPE: {if is_pairs { "XY" } else { "Y" }}\n#CHOFFSET: 2.50\n#SPOT: 2 µm\n"
+  var sheet = file.replace(":", ",:")
+  file.add("#XUNITS:{frames.0.around(word)}\n")
+  sheet.add("#XUNITS,:{frames.0.around(other.symbol)}\n")
+  for (name, frame, (spelling, value)) in [
+    ("OFFSET", frames.1, axis.offset),
+    ("XPERCHAN", frames.2, axis.step),
+  ] {
+    file.add("#{name} -{frame?.around(word) else ""}:{spelling.of(value)}  \n")
+    sheet.add("#{name} -{frame?.around(other.symbol) else ""},: {shortest_text(value, places)}\n")
+  }
+
+  file.add("#SPECTRUM:\n")
+  sheet.add("#SPECTRUM,:\n#ENDOFDATA,:\nenergy,count\n")
+  for position, row in rows {
+    nudge = Int(is_pairs and row.is_nudged == true)
+    energy = Int(axis.offset.1) + Int(axis.step.1) * position + nudge
+    count = row.count_spelling.of(row.count)
+    file.add(if is_pairs { "{row.energy.of(energy)}, {count}\n" } else { "{count},\n" })
+    sheet.add("{shortest_text(energy, places)},{count}\n")
+  }
+
+  encoding: Encoding = if is_latin1 { :latin1 } else { :utf8 }
+  input = encode(file + "#ENDOFDATA:\n", encoding)
+  nothing = Required.nothing()
+  expect run_in_unit(input, own, nothing) == run(:to_csv, input, nothing)
+  expect run_in_unit(input, other, nothing) == Converted { bytes: encode(sheet, encoding) }
+
+  // Back in the file's own unit, the points are the ones that it started with.
+  back = run_in_unit(from_csv(encode(sheet, encoding)), own, nothing).bytes
+  expect points_in(back) == points_in(to_csv(input))
 }

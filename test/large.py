@@ -52,3 +52,13 @@ for whole, datatype in (sheet, "Y"), (uneven, "XY"):
         f"#NPOINTS: {POINTS - 10}", "#NCOLUMNS    : 1", f"#DATATYPE: {datatype}",
         f"#XPERCHAN: {STEP}", f"#OFFSET: {expected[10][0]}", "#SPECTRUM:"]
     assert points_in(convert("to-csv", restored)) == points_in(whole)[10:]
+
+# In the other unit, every energy is the same quantity in its shortest form, and reads back.
+for file in original, pairs:
+    points = points_in(convert("to-csv", file))
+    for own, unit, power in ("eV", "keV", -3), ("keV", "eV", 3):
+        rescaled = convert("to-csv", f"#XUNITS: {own}\r\n{file}", "--unit", unit)
+        assert rescaled.startswith(f"#XUNITS,: {unit}\n")
+        assert rescaled.splitlines()[-POINTS:] == [
+            f"{energy.scaleb(power).normalize():f},{count}" for energy, count in points]
+        assert ("#DATATYPE: Y\r\n" in convert("from-csv", rescaled)) == (file is original)
