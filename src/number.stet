@@ -69,19 +69,43 @@ pub fn from_units(take units: Integer, places: Size) -> Number {
 
 // Like `from_units`, with no more places than the value needs.
 fn shortest(take units: Integer, places: Size) -> Number {
+  claim result.places <= places and result.at(places) == (old units).value()
+
   if units.is_zero() { return from_units(units, 0) }
 
   // Dividing by ten once for each zero would be slow on a long number.
   digits = units.magnitude.decimal()
   zeros = min(places, digits.size - digits.trim_end_chars("0").size)
+  proof decimal_back(units.magnitude.value())
+  proof zeros_are_tens(digits, zeros)
   division = units.div_rem_truncated(power_of_ten(zeros)) else panic("a power of ten is never zero")
+  spec leading = value_of_digits(digits.bytes[..digits.size - zeros], 10)
+  proof multiple_divides(
+    if units.negative { -leading } else { leading },
+    big.power(10, zeros),
+    division.quotient.value(),
+    division.remainder.value(),
+  )
   from_units(division.quotient, places - zeros)
 }
 
 // Both of these return the shortest plain decimal.
-pub fn Number.times_thousand(self) -> Number { shortest(@digits.mul_int(1000), @places) }
+pub fn Number.times_thousand(self) -> Number {
+  claim numeral.is_thousand_times(result.text, @text)
 
-pub fn Number.over_thousand(self) -> Number { shortest(@digits, @places + 3) }
+  product = shortest(@digits.mul_int(1000), @places)
+  proof thousand_times_of_text(product, self, @places)
+  product
+}
+
+pub fn Number.over_thousand(self) -> Number {
+  claim numeral.is_thousand_times(@text, result.text)
+
+  quotient = shortest(@digits, @places + 3)
+  prove big.power(10, 3) == 1000
+  proof thousand_times_of_text(self, quotient, @places + 3)
+  quotient
+}
 
 // Returns the number times ten to the power `places`, which is whole.
 pub fn Number.units(self, places: Size) -> Integer {

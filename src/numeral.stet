@@ -52,6 +52,12 @@ pub spec fn same_value(first: [u8], second: [u8]) -> Bool {
   value_at(first, place) == value_at(second, place)
 }
 
+pub spec fn is_thousand_times(large: [u8], small: [u8]) -> Bool {
+  opaque
+  place = max(places(large), places(small))
+  value_at(large, place) == 1000 * value_at(small, place)
+}
+
 // The energy is exactly the offset plus the step times the position.
 pub spec fn is_on_axis(energy: [u8], offset: [u8], step: [u8], position: Int) -> Bool {
   opaque
@@ -84,6 +90,14 @@ pub proof fn same_value_at(first: [u8], second: [u8], place: Int) {
 
   finer_place(first, max(places(first), places(second)), place)
   finer_place(second, max(places(first), places(second)), place)
+}
+
+pub proof fn thousand_times_at(large: [u8], small: [u8], place: Int) {
+  require place >= places(large), place >= places(small)
+  claim is_thousand_times(large, small) == (value_at(large, place) == 1000 * value_at(small, place))
+
+  finer_place(large, max(places(large), places(small)), place)
+  finer_place(small, max(places(large), places(small)), place)
 }
 
 pub proof fn on_axis_at(energy: [u8], offset: [u8], step: [u8], position: Int, place: Int) {

@@ -46,3 +46,26 @@ proof fn plain_decimal_spells(units: Int, places: Int) {
   plain_numeral(plain_decimal(units, places), sign_of(units), padded[..point], padded[point..])
   zeros_add_nothing(places + 1 - decimal(units.abs()).size, decimal(units.abs()))
 }
+
+proof fn zeros_are_tens(digits: [u8], zeros: Int) {
+  require 0 <= zeros <= digits.size,
+    every at in digits.size - zeros..digits.size { digits[at] == '0' }
+  claim value_of_digits(digits, 10)
+    == value_of_digits(digits[..digits.size - zeros], 10) * big.power(10, zeros)
+
+  if zeros > 0 { zeros_are_tens(digits[..digits.size - 1], zeros - 1) }
+}
+
+proof fn multiple_divides(factor: Int, divisor: Int, quotient: Int, remainder: Int) {
+  require remainder.abs() < divisor, quotient * divisor + remainder == factor * divisor
+  claim remainder == 0
+}
+
+proof fn thousand_times_of_text(large: Number, small: Number, place: Int) {
+  require place >= large.places, place >= small.places, large.at(place) == 1000 * small.at(place)
+  claim numeral.is_thousand_times(large.text, small.text)
+
+  text_has_the_value(large, place)
+  text_has_the_value(small, place)
+  numeral.thousand_times_at(large.text, small.text, place)
+}
