@@ -1,4 +1,6 @@
 // Finds and changes the words that state eV or keV, and refuses a file that states both.
+part proofs/energy_unit
+
 import ./header { Entry, Header }
 import ./refusal { Refusal }
 import ./unit_text
@@ -58,8 +60,30 @@ fn states(place: Str, unit: Str) -> Bool {
 
 // Replaces the word that states a unit, if there is one, and keeps the rest.
 pub fn restated(place: Str, unit: Unit) -> Text {
+  claim if unit_text.states(place, "eV") or unit_text.states(place, "keV") {
+    unit_text.states(result, unit.symbol)
+  } else {
+    result == place
+  }
+
+  claim result.has(':') == place.has(':')
+
+  proof symbol_is_stated(place, unit.symbol)
+  proof colons_stay(place, unit.symbol)
+  words = place.bytes.split_where(byte => not byte.is_letter())
   var start = 0
-  for word in place.bytes.split_where(byte => not byte.is_letter()) {
+  for at, word in words {
+    invariant 0 <= start
+    invariant if at < words.size {
+      start <= place.size
+        and words[at..] == words_of(place.bytes[start..])
+        and with_symbol(place, unit.symbol)
+          == place.bytes[..start] + with_symbol(place.bytes[start..], unit.symbol)
+    } else {
+      with_symbol(place, unit.symbol) == place
+    }
+
+    proof first_word_splits(place.bytes[start..])
     end = start + word.size
     if Unit.parse(word) is not none { return "{place[..start]}{unit.symbol}{place[end..]}" }
     start = end + 1
@@ -70,10 +94,15 @@ pub fn restated(place: Str, unit: Unit) -> Text {
 
 // Returns the unit that XUNITS states, on any of its lines.
 pub fn of_energies(header: Header) -> Unit? {
+  claim (result is not none) == unit_text.has_own_unit(header.lines())
+  claim if result is some(unit) { unit_text.is_own_unit(unit.symbol, header.lines()) }
+
   if xunits_states(header, "eV") { return :ev }
   if xunits_states(header, "keV") { :kev } else { none }
 }
 
 fn xunits_states(header: Header, unit: Str) -> Bool {
+  claim result == unit_text.is_own_unit(unit, header.lines())
+
   header.entries.any(entry => entry.keyword == "XUNITS" and states(entry.rest, unit))
 }

@@ -114,6 +114,9 @@ pub fn Entry.padded(keyword: Str, value: Str) -> Entry? {
 
 // Returns this keyword's line with another label and value.
 pub fn Entry.reworded(self, label: Str, rest: Str) -> Entry {
+  proved require not label.has(':')
+  claim result.keyword == @keyword and result.label == label and result.rest == rest
+
   if Entry.parse("{label}:{rest}") is some(entry) and entry.keyword == @keyword { return entry }
   panic("a line that's reworded keeps its keyword")
 }

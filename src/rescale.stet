@@ -1,22 +1,83 @@
 // Gives a spectrum's energies in the unit that the user asks for with --unit.
+part proofs/rescale
+
 import ./energy_unit { Unit, restated }
 import ./header { Entry, Header }
+import ./header_text { keyword, values, without }
 import ./number { Number }
+import ./numeral
 import ./refusal { Refusal }
 import ./spectrum { Point, Spectrum }
+import ./unit_text { is_own_unit, line_states }
+
+// Each energy is the same quantity, and each count has the same spelling and place.
+pub spec fn has_same_quantities(before: Spectrum, after: Spectrum) -> Bool {
+  after.points.size == before.points.size and every at, point in before.points {
+    after.points[at].count.text == point.count.text
+      and unit_text.same_quantity(
+        point.energy.text,
+        before.header.lines(),
+        after.points[at].energy.text,
+        after.header.lines(),
+      )
+  }
+}
+
+// Every line keeps its keyword and its place, and only these three may change.
+pub spec fn keeps_other_lines(before: [[u8]], after: [[u8]]) -> Bool {
+  after.size == before.size and every at, line in before {
+    keyword(after[at]) == keyword(line) and (after[at] == line or has_energy_unit(keyword(line)))
+  }
+}
+
+spec fn has_energy_unit(name: [u8]) -> Bool {
+  name == "XUNITS" or name == "OFFSET" or name == "XPERCHAN"
+}
 
 pub fn in_unit(take original: Spectrum, unit: Unit) -> Spectrum {
+  spec lines = (old original).header.lines()
+  claim succeeds == unit_text.has_own_unit(lines)
+  claim if is_own_unit(unit.symbol, lines) { succeeds and result == old original }
+  claim if succeeds { is_own_unit(unit.symbol, result.header.lines()) }
+  claim if succeeds { has_same_quantities(old original, result) }
+  claim if succeeds { keeps_other_lines(lines, result.header.lines()) }
+
+  proof unit_text.own_unit_is_stated(lines)
   own = energy_unit.of_energies(original.header) else fail Refusal.no_energy_unit
   if own == unit { return original }
 
-  var header = copy original.header
-  for at, entry in original.header.entries { header.replace(at, entry_in(entry, unit)) }
+  header = header_in(original.header, unit)
   points = original.points.map(point => Point {
     energy: energy_in(point.energy, unit),
     count: point.count,
   })
 
+  proof header_stays_usable(lines, header.lines())
+  proof unit_text.own_unit_is_stated(header.lines())
   Spectrum(header, points)
+}
+
+fn header_in(original: Header, unit: Unit) -> Header {
+  claim keeps_other_lines(original.lines(), result.lines())
+  claim if unit_text.has_own_unit(original.lines()) { is_own_unit(unit.symbol, result.lines()) }
+  claim not unit_text.is_stated(other_symbol(unit), result.lines(), "")
+
+  var header = copy original
+  for at, entry in original.entries {
+    invariant header.entries.size == original.entries.size
+    invariant every done in 0..at {
+      is_entry_in(header.entries[done], original.entries[done], unit)
+    }
+
+    invariant every later in at..header.entries.size {
+      header.entries[later] == original.entries[later]
+    }
+
+    header.replace(at, entry_in(entry, unit))
+  }
+
+  proof entries_decide_lines(header, original, unit)
+  header
 }
 
 // The energy is in the other of the two units.
@@ -28,6 +89,10 @@ fn energy_in(energy: Number, unit: Unit) -> Number {
 }
 
 fn entry_in(entry: Entry, unit: Unit) -> Entry {
+  claim is_entry_in(result, entry, unit)
+
+  proof unit_text.states_one_at_most(restated(entry.label, unit))
+  proof unit_text.states_one_at_most(restated(entry.rest, unit))
   match entry.keyword {
     "XUNITS" => entry.reworded(entry.label, restated(entry.rest, unit))
     // A unit that was left on one of these would contradict XUNITS, and from-csv would refuse it.

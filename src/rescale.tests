@@ -1,7 +1,7 @@
 import ./header as headers
 
 // Takes header lines that are separated by |, and returns them in the same way.
-fn header_in(lines: Str, unit: Unit) -> Text {
+fn lines_in(lines: Str, unit: Unit) -> Text {
   rescaled = in_unit(Spectrum(headers.of(lines.split('|').list()), []), unit) catch e {
     return e.message()
   }
@@ -11,35 +11,35 @@ fn header_in(lines: Str, unit: Unit) -> Text {
 
 test "OFFSET and XPERCHAN are rescaled, and no other value is" {
   others = "#CHOFFSET: -398|##OFFSET: 5|#OFFSET VOLTAGE -eV: 3.0|#YUNITS: counts per eV"
-  expect header_in("#XUNITS:Loss (EV) |#offset:995.0 |#XPERCHAN  :\t 2.50|{others}", :kev)
+  expect lines_in("#XUNITS:Loss (EV) |#offset:995.0 |#XPERCHAN  :\t 2.50|{others}", :kev)
     == "#XUNITS:Loss (keV) |#offset: 0.995|#XPERCHAN  : 0.0025|{others}"
 }
 
 test "a value that isn't a number stays as it is" {
   value = each("", "  varies ", " 10 keV", " 1e1000")
-  expect header_in("#XUNITS: keV|#XPERCHAN:{value}", :ev) == "#XUNITS: eV|#XPERCHAN:{value}"
+  expect lines_in("#XUNITS: keV|#XPERCHAN:{value}", :ev) == "#XUNITS: eV|#XPERCHAN:{value}"
 }
 
 test "a unit on OFFSET or XPERCHAN changes with XUNITS" {
   unit = each(" -eV", "-eV/ch ", " eV  ", "\t(eV)", " -µeV")
   changed = unit.replace("eV", "keV")
-  expect header_in("#XUNITS: eV|#OFFSET{unit}: 20|#XPERCHAN{unit}: varies", :kev)
+  expect lines_in("#XUNITS: eV|#OFFSET{unit}: 20|#XPERCHAN{unit}: varies", :kev)
     == "#XUNITS: keV|#OFFSET{changed}: 0.02|#XPERCHAN{changed}: varies"
 }
 
 test "each XUNITS line that states a unit is changed" {
-  expect header_in("#XUNITS: Loss|#XUNITS: kev|#XUNITS: keV, not eV", :ev)
+  expect lines_in("#XUNITS: Loss|#XUNITS: kev|#XUNITS: keV, not eV", :ev)
     == "#XUNITS: Loss|#XUNITS: eV|#XUNITS: eV, not eV"
 }
 
 test "a header that's already in the unit is left alone" {
   lines = "#XUNITS: KEV|#OFFSET -kev:7.460"
-  expect header_in(lines, :kev) == lines
+  expect lines_in(lines, :kev) == lines
 }
 
 test "only XUNITS can say what the file's unit is" {
   lines = each("#TITLE: eV", "#XUNITS: meV", "#XUNITS:", "#XUNITS: nm|#OFFSET -eV: 1")
-  expect header_in(lines, each(Unit.all)) == "--unit needs an #XUNITS value that states eV or keV"
+  expect lines_in(lines, each(Unit.all)) == "--unit needs an #XUNITS value that states eV or keV"
 }
 
 test "the energies are rescaled, and the counts keep their spelling" {

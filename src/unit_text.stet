@@ -1,6 +1,7 @@
 // What a file says about the unit of its energies. Only claims use this, to judge the code in
-// energy_unit.stet.
+// energy_unit.stet and rescale.stet.
 import ./header_text { keyword, label, rest }
+import ./numeral
 
 // The column's name is empty unless the file is a CSV that has one.
 pub spec fn is_mixed(lines: [[u8]], column_name: [u8]) -> Bool {
@@ -26,4 +27,36 @@ pub spec fn states(place: [u8], unit: [u8]) -> Bool {
   words.find_where(word => word.equals_no_case_ascii("eV") or word.equals_no_case_ascii("keV"))
       is some(at)
     and words[at].equals_no_case_ascii(unit)
+}
+
+pub proof fn states_one_at_most(place: [u8]) {
+  claim not (states(place, "eV") and states(place, "keV"))
+}
+
+// A file's own unit is the one that its XUNITS value states.
+pub spec fn is_own_unit(unit: [u8], lines: [[u8]]) -> Bool {
+  any line in lines { keyword(line) == "XUNITS" and states(rest(line), unit) }
+}
+
+pub spec fn has_own_unit(lines: [[u8]]) -> Bool {
+  is_own_unit("eV", lines) or is_own_unit("keV", lines)
+}
+
+// Each numeral is in the unit of its own file, which has these header lines. A keV is 1000 eV.
+pub spec fn same_quantity(
+  first: [u8],
+  first_lines: [[u8]],
+  second: [u8],
+  second_lines: [[u8]],
+) -> Bool {
+  match (is_own_unit("keV", first_lines), is_own_unit("keV", second_lines)) {
+    (false, true) => numeral.is_thousand_times(first, second)
+    (true, false) => numeral.is_thousand_times(second, first)
+    else => numeral.same_value(first, second)
+  }
+}
+
+pub proof fn own_unit_is_stated(lines: [[u8]]) {
+  claim if is_own_unit("eV", lines) { is_stated("eV", lines, "") }
+  claim if is_own_unit("keV", lines) { is_stated("keV", lines, "") }
 }

@@ -1,0 +1,49 @@
+part of rescale
+
+spec fn other_symbol(unit: Unit) -> [u8] {
+  if unit is :ev { "keV" } else { "eV" }
+}
+
+spec fn is_entry_in(after: Entry, before: Entry, unit: Unit) -> Bool {
+  after.keyword == before.keyword
+    and (after == before or has_energy_unit(before.keyword))
+    and not line_states(after.bytes(), other_symbol(unit))
+    and if before.keyword == "XUNITS"
+        and (unit_text.states(before.rest, "eV") or unit_text.states(before.rest, "keV")) {
+          unit_text.states(after.rest, unit.symbol)
+        }
+}
+
+proof fn entries_decide_lines(after: Header, before: Header, unit: Unit) {
+  require after.entries.size == before.entries.size
+  require every at, entry in before.entries { is_entry_in(after.entries[at], entry, unit) }
+  claim keeps_other_lines(before.lines(), after.lines())
+  claim if unit_text.has_own_unit(before.lines()) { is_own_unit(unit.symbol, after.lines()) }
+  claim not unit_text.is_stated(other_symbol(unit), after.lines(), "")
+
+  before.lines_have_keywords()
+  after.lines_have_keywords()
+}
+
+proof fn values_stay(before: [[u8]], after: [[u8]], name: [u8]) {
+  require keeps_other_lines(before, after)
+  claim values(after, name).size == values(before, name).size
+  claim has_energy_unit(name) or values(after, name) == values(before, name)
+
+  if before.size > 0 {
+    last = before.size - 1
+    values_stay(before[..last], after[..last], name)
+    prove before == before[..last] + [before[last]] and after == after[..last] + [after[last]]
+  }
+}
+
+proof fn header_stays_usable(before: [[u8]], after: [[u8]]) {
+  require keeps_other_lines(before, after), header_text.is_usable(before)
+  claim header_text.is_usable(after) and values(after, "NPOINTS") == values(before, "NPOINTS")
+
+  values_stay(before, after, "NPOINTS")
+  values_stay(before, after, "NCOLUMNS")
+  values_stay(before, after, "DATATYPE")
+  values_stay(before, after, "XPERCHAN")
+  values_stay(before, after, "OFFSET")
+}
