@@ -158,7 +158,7 @@ compared**, so `meV` or `nm` goes unnoticed beside either. Only `--unit` convert
 
 ## What's proved and what's tested
 Proved for every UTF-8 file, which includes plain ASCII, and for every list of required keywords,
-without `--header` or `--set`:
+without `--header`, `--set` or `--unit`:
 - **A round trip loses nothing.** Starting from either format, what's written is accepted back. It
   then has the same points in the same order, with each energy's exact value and each count's
   spelling. The header lines that were read come back byte for byte and in order, apart from
@@ -182,6 +182,16 @@ Proved with `--header` or `--set`, for every UTF-8 CSV and borrowed file, and ev
 - A file can be borrowed from just when `to-csv --required ''` accepts it, and never for a CSV that
   has header rows.
 
+Proved with `--unit`, for every UTF-8 file, both units and every list:
+- **Every energy is exactly the same quantity as in the file,** reading each in the unit that its own
+  XUNITS states, and the CSV's XUNITS states the unit that was asked for.
+- **Every count keeps its spelling and its place.**
+- A file is accepted just when it would be without the option, and its XUNITS states eV or keV. If
+  it's in the unit already, the output is the same as without the option.
+- The CSV is accepted back with the same list. Its header lines keep their keywords and their order,
+  and all but XUNITS, OFFSET and XPERCHAN come through byte for byte. That those three keep their
+  keywords is checked on every call.
+
 Proved of the command, whatever its input:
 - The output is saved or printed only after the whole conversion has succeeded.
 - `--out` is written only after the system has said that it isn't the input's file, whether that's
@@ -201,6 +211,8 @@ Only tested, on samples, generated and damaged files, and 200,000 points:
   the input and the converted bytes along unchanged.
 - The rest of `--header` and `--set`: which settings are allowed, that a good CSV is accepted, the
   values that are set or filled in, OFFSET and XPERCHAN for pairs, and where added lines go.
+- The rest of `--unit`: the rescaled OFFSET and XPERCHAN, that numbers are as short as can be, and
+  that the text around a unit's word stays.
 - Which reason is given for a refusal, the reports of corrected values, and the exit codes.
 - The text on the SPECTRUM and ENDOFDATA lines, how many points go on a line, and leaving a header
   value alone when it's already right.

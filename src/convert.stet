@@ -53,6 +53,15 @@ pub fn run(direction: Direction, input: [u8], required: Required) -> Converted {
 
 // Converts an EMSA/MAS file to a CSV whose energies are in the unit that --unit asks for.
 pub fn run_in_unit(input: [u8], unit: Unit, required: Required) -> Converted {
+  spec source = decode(input).0
+  spec lines = emsa_text.lines_in(source)
+  claim succeeds
+    == (emsa_text.is_acceptable(lines, required)
+      and unit_text.has_own_unit(emsa_text.header(lines)))
+  claim if succeeds and is_utf8(input) {
+    result.bytes == sheet.write(rescale.in_unit(emsa.read(source, required), unit))
+  }
+
   (text, encoding) = decode(input)
   rescaled = rescale.in_unit(emsa.read(text, required), unit)
   Converted { bytes: encode(sheet.write(rescaled), encoding) }

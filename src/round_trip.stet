@@ -83,6 +83,31 @@ pub fn amended_sheet_comes_back(
   )
 }
 
+// What's written with --unit is accepted back. It states that unit, and has the file's quantities
+// and counts. If the file was in that unit already, it's just what's written without the option.
+pub fn rescaled_file_comes_back(file: Str, unit: Unit, required: Required) -> ProofOnly<Bool> {
+  claim succeeds and result
+
+  there = run_in_unit(file, unit, required) catch _ { return proof_only(true) }
+  plain = run(:to_csv, file, required)
+  first = emsa.read(decode(file).0, required)
+  rescaled = rescale.in_unit(copy first, unit)
+  csv = sheet.write(rescaled)
+  prove decode(there.bytes).0 == csv
+  prove header_text.keywords(rescaled.header.lines()) == header_text.keywords(first.header.lines())
+  _ = run(:from_csv, there.bytes, required)
+  last = sheet.read(decode(there.bytes).0, required)
+  proof rows_decide_points(sheet_text.rows_in(csv), rescaled.points, last.points)
+  proof_only(
+    unit_text.is_own_unit(unit.symbol, last.header.lines())
+      and rescale.has_same_quantities(first, last)
+      and rescale.keeps_other_lines(first.header.lines(), last.header.lines())
+      and if unit_text.is_own_unit(unit.symbol, first.header.lines()) {
+        there.bytes == plain.bytes
+      },
+  )
+}
+
 proof fn rows_decide_points(rows: [[[u8]]], before: [Point], after: [Point]) {
   require sheet_text.has_points(rows, before), sheet_text.has_points(rows, after)
   claim after == before
