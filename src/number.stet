@@ -76,7 +76,6 @@ fn shortest(take units: Integer, places: Size) -> Number {
   // Dividing by ten once for each zero would be slow on a long number.
   digits = units.magnitude.decimal()
   zeros = min(places, digits.size - digits.trim_end_chars("0").size)
-  proof decimal_back(units.magnitude.value())
   proof zeros_are_tens(digits, zeros)
   division = units.div_rem_truncated(power_of_ten(zeros)) else panic("a power of ten is never zero")
   spec leading = value_of_digits(digits.bytes[..digits.size - zeros], 10)
@@ -102,7 +101,6 @@ pub fn Number.over_thousand(self) -> Number {
   claim numeral.is_thousand_times(@text, result.text)
 
   quotient = shortest(@digits, @places + 3)
-  prove big.power(10, 3) == 1000
   proof thousand_times_of_text(self, quotient, @places + 3)
   quotient
 }

@@ -3,9 +3,8 @@ part proofs/rescale
 
 import ./energy_unit { Unit, restated }
 import ./header { Entry, Header }
-import ./header_text { keyword, values, without }
+import ./header_text { keyword, values }
 import ./number { Number }
-import ./numeral
 import ./refusal { Refusal }
 import ./spectrum { Point, Spectrum }
 import ./unit_text { is_own_unit, line_states }
@@ -63,18 +62,7 @@ fn header_in(original: Header, unit: Unit) -> Header {
   claim not unit_text.is_stated(other_symbol(unit), result.lines(), "")
 
   var header = copy original
-  for at, entry in original.entries {
-    invariant header.entries.size == original.entries.size
-    invariant every done in 0..at {
-      is_entry_in(header.entries[done], original.entries[done], unit)
-    }
-
-    invariant every later in at..header.entries.size {
-      header.entries[later] == original.entries[later]
-    }
-
-    header.replace(at, entry_in(entry, unit))
-  }
+  for at, entry in original.entries { header.replace(at, entry_in(entry, unit)) }
 
   proof entries_decide_lines(header, original, unit)
   header

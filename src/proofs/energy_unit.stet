@@ -53,13 +53,8 @@ proof fn symbol_is_stated(place: [u8], symbol: [u8]) {
   first_word_decides(place, "eV")
   first_word_decides(place, "keV")
   first_word_decides(changed, symbol)
-  if is_unit_word(place[..end]) {
-    prove first_word_size(changed) == symbol.size
-  } else if end < place.size {
+  if not is_unit_word(place[..end]) and end < place.size {
     symbol_is_stated(place[end + 1..], symbol)
-    prove first_word_size(changed) == end
-    prove changed[..end] == place[..end]
-      and changed[end + 1..] == with_symbol(place[end + 1..], symbol)
   }
 }
 

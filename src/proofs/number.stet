@@ -65,6 +65,7 @@ proof fn thousand_times_of_text(large: Number, small: Number, place: Int) {
   require place >= large.places, place >= small.places, large.at(place) == 1000 * small.at(place)
   claim numeral.is_thousand_times(large.text, small.text)
 
+  // Both texts have the values that are compared.
   text_has_the_value(large, place)
   text_has_the_value(small, place)
   numeral.thousand_times_at(large.text, small.text, place)
