@@ -33,7 +33,7 @@
 - A CSV's column names aren't carried along, so a unit that's stated only there is lost.
 - CHOFFSET is carried along untouched, even when OFFSET is corrected or converted.
 - For `--unit`, any XUNITS line may state the file's unit, and each one that does is changed. A unit
-  on OFFSET or XPERCHAN alone isn't enough. That's the reason given only if there's no other fault.
+  on OFFSET or XPERCHAN alone isn't enough. A file's other faults are reported first.
 - `--unit` leaves an OFFSET or XPERCHAN value such as `10 eV` or `1e1000` alone, as not a number.
 - Only the required keywords' order among themselves counts. Others may come between them.
 - Without `--header` or `--set`, a CSV with no header is refused for its missing keywords. With
