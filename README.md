@@ -159,10 +159,11 @@ compared**, so `meV` or `nm` goes unnoticed beside either. Only `--unit` convert
 ## What's proved and what's tested
 Proved for every UTF-8 file, which includes plain ASCII, and for every list of required keywords,
 without `--header`, `--set` or `--unit`:
-- **A round trip loses nothing.** Starting from either format, what's written is accepted back. It
-  then has the same points in the same order, with each energy's exact value and each count's
-  spelling. The header lines that were read come back byte for byte and in order, apart from
-  DATATYPE, OFFSET, XPERCHAN and NCOLUMNS, which may be corrected or added. No checksum is written.
+- **A round trip keeps every point.** Starting from either format, what's written is accepted back.
+  It has the same points in the same order, with each energy's exact value and each count's spelling.
+- **A round trip keeps the header lines,** byte for byte and in order. But DATATYPE, OFFSET, XPERCHAN
+  and NCOLUMNS may be corrected or added, and checksums are dropped. A CSV's column names aren't
+  kept, so a unit that's stated only there is lost.
 - **Counts alone get the right energies.** Each is exactly the header's OFFSET plus its XPERCHAN
   times that count's position, as those numbers are written.
 - **CSV is written as Y-only just when all its gaps are equal.** DATATYPE is then Y, and the OFFSET
@@ -170,21 +171,22 @@ without `--header`, `--set` or `--unit`:
 - **A file is accepted just when it should be:** it's well formed, it has the required keywords in
   order, any NPOINTS agrees with its data, and it doesn't state both eV and keV for its energies.
 - **No line stands in for another keyword.** A line has a keyword only if its name is that keyword,
-  followed by nothing but blanks and a unit.
+  followed by nothing but blanks and a unit. But anything after a dash counts as a unit, so
+  `#OFFSET-VOLTAGE` is taken for OFFSET.
 
 Proved with `--header` or `--set`, for every UTF-8 CSV and borrowed file, and every list and setting:
 - **What's written has exactly the CSV's energies and counts,** and is accepted back with the same
   required list.
-- **The other header lines come through byte for byte and in order,** and none is added. That leaves
-  out checksums, the keywords that are set, and DATATYPE, OFFSET, XPERCHAN and NCOLUMNS. For a CSV with
-  no header rows, it also leaves out NPOINTS, and a FORMAT or VERSION that was missing.
+- **Header lines come through byte for byte and in order,** and none is added. The exceptions are
+  checksums, the keywords that you set, and DATATYPE, OFFSET, XPERCHAN and NCOLUMNS. If the CSV has no
+  header rows, NPOINTS may change too, and a missing NPOINTS, FORMAT or VERSION may be added.
 - **The header doesn't state both eV and keV** after the settings, counting the column's name.
 - A file can be borrowed from just when `to-csv --required ''` accepts it, and never for a CSV that
   has header rows.
 
 Proved with `--unit`, for every UTF-8 file, both units and every list:
-- **Every energy is exactly the same quantity as in the file,** reading each in the unit that its own
-  XUNITS states, and the CSV's XUNITS states the unit that was asked for.
+- **Every energy is exactly the same quantity as in the file,** going by XUNITS before and after. The
+  CSV's XUNITS states the unit that you asked for.
 - **Every count keeps its spelling and its place.**
 - A file is accepted just when it would be without the option, and its XUNITS states eV or keV. If
   it's in the unit already, the output is the same as without the option.
@@ -194,9 +196,12 @@ Proved with `--unit`, for every UTF-8 file, both units and every list:
 
 Proved of the command, whatever its input:
 - The output is saved or printed only after the whole conversion has succeeded.
-- `--out` is written only after the system has said that it isn't the input's file, whether that's
-  named or given with `<`, nor the borrowed file. No other code writes a file. Input from a pipe can't
-  be traced to a file.
+- `--out` is written only after the system has said that it isn't the input's file or the borrowed
+  file. No other code writes a file. The input's file is known if it's named or given with `<`. **It
+  can still be overwritten** if it comes through a pipe, is opened with `<>`, or is partly read already.
+
+In all of these, a unit is known only by the word `eV` or `keV`. So `µeV` and `kilo-eV` both count as
+eV, and **`--unit eV` leaves their energies as they are**, with no warning.
 
 These proofs say nothing of a run that stops with a panic or runs out of memory. They judge the code
 by this project's own account of the formats, which hasn't been compared with the EMSA/MAS standard
@@ -212,7 +217,8 @@ Only tested, on samples, generated and damaged files, and 200,000 points:
 - The rest of `--header` and `--set`: which settings are allowed, that a good CSV is accepted, the
   values that are set or filled in, OFFSET and XPERCHAN for pairs, and where added lines go.
 - The rest of `--unit`: the rescaled OFFSET and XPERCHAN, that numbers are as short as can be, and
-  that the text around a unit's word stays.
+  that the text around a unit's word stays. An OFFSET or XPERCHAN that isn't a number isn't rescaled,
+  even though a unit on its name is changed.
 - Which reason is given for a refusal, the reports of corrected values, and the exit codes.
 - The text on the SPECTRUM and ENDOFDATA lines, how many points go on a line, and leaving a header
   value alone when it's already right.
