@@ -51,3 +51,41 @@ in samples/, with the lines shown put in.
    suit the energies is corrected. CHOFFSET also stays as it was when OFFSET is corrected.
 10. **A unit that only a column's name states is lost.** counts.csv with `#XUNITS,: Energy` and the
     names `keV,count` gives a file that has no energy unit anywhere.
+
+## 2027-01-06, at 80d847f
+**No bug found.** This review looked where the one above didn't. Its ten gaps are still open.
+
+### What was tried, on the built program
+- 2,000 generated mixes of a borrowed header, settings and a required list, against a model of where
+  added lines go and of what's then accepted. All agreed.
+- `--out` with 120 interrupts and kills, four runs at once and a limit on file size. The output was
+  always the old file or a whole new one, and nothing was left beside it.
+- An input that's replaced or rewritten while it's read, and counts.msa cut at every byte. Each run
+  gave a whole spectrum or failed.
+- Pipes and named pipes that stall for 70 s, pipes that don't block, a terminal and a socket.
+- Odd, very long and non-UTF-8 file names, `..` after a link, and dangling or looping links.
+- CSVs in other tools' styles (semicolons, tabs, an index column, a row of units, UTF-16, long
+  floats), malformed numbers, and headers with Shift-JIS, control characters or a second SPECTRUM.
+- Five million points (under 3 s and about 2 GB), and 4,096 points with a step of 5,000 digits.
+
+### More gaps for the owner to decide, worst first
+As above, each was seen with exit 0, and with nothing on standard error unless it says so.
+
+11. **A second `--required` silently cancels the first.** `to-csv counts.msa -r SIGNALTYPE -r TITLE`
+    converts a file that has no SIGNALTYPE, which `-r SIGNALTYPE,TITLE` refuses. Since `--set` adds
+    up, a user may expect this to. The last `--unit`, `--header` or `--out` wins too. Make it exit 2?
+12. **`--unit` can leave the CSV's own labels wrong by 1000.** With `--unit keV` on counts.msa,
+    `#XLABEL: Energy (eV)` stays over energies in keV, and would mislabel a plot.
+    `#XUNITS: 10 eV/channel` becomes `10 keV/channel`. Both follow the ticket. Warn of them?
+13. **Column names that are numbers become a point.** With `0,1` as the row of names, as a tool may
+    write for unnamed columns, `from-csv --header counts.msa` adds a count of 1 at 0 eV. Only the
+    corrections to the header are reported. Likewise a single column of counts with decimal commas
+    (`12,5`, then `1031,0`) is read as energies of 12 and 1031, with counts of 5 and 0.
+14. **`--out` can replace a borrowed file that comes through a pipe.**
+    `from-csv net.csv --header <(cat a) -o a` loses the spectrum in `a`, and reports only the
+    corrections. As in gap 8, the program can't tell. But README.md and NOTES.md give that limit only
+    for the input, and rule 7 says that the borrowed file is never overwritten.
+15. **A unit in OFFSET's value isn't compared.** pairs.msa with `#OFFSET: 8.02 keV` converts under
+    `#XUNITS: eV`, since a value isn't one of the four places. The points are right.
+16. **A step of zero passes.** With `#XPERCHAN: 0` in counts.msa, as from a detector that wasn't
+    calibrated, all six counts are put at 531.8 eV.
