@@ -518,7 +518,7 @@ fn file_of(header: Str, data: Str) -> Text {
 
 test "--unit rescales counts alone, and nothing is reported" with scenarios {
   header = loss_header.replace("(eV)", "(keV)").replace("2.50", "0.0025").replace("995.0", "0.995")
-  rows = "energy,count\n0.995,4066.\n0.9975,3996.\n1,1.204E+03\n1.0025,0.50\n"
+  rows = "energy (keV),count\n0.995,4066.\n0.9975,3996.\n1,1.204E+03\n1.0025,0.50\n"
   with_tool(() => {
     write_file("nickel.msa", file_of(loss_header, "4066., 3996.,\n1.204E+03, 0.50,"))
     expect run_command("to-csv nickel.msa --unit keV")
@@ -535,7 +535,7 @@ test "--unit rescales pairs without rounding, in any case" with scenarios {
     #OFFSET      :-4.65E-01
     """
   file = file_of(header, "-.465, 3\n-0.0, 12\n+0.30000000000000004, 7.\n7.46, 968\n1.5E+01, 0")
-  rows = "energy,count\n-465,3\n0,12\n300.00000000000004,7.\n7460,968\n15000,0\n"
+  rows = "energy (eV),count\n-465,3\n0,12\n300.00000000000004,7.\n7460,968\n15000,0\n"
   sheet = nickel_csv(header.replace("KEV", "eV").replace("-4.65E-01", " -465"), rows)
   with_tool(() => {
     expect run_command("to-csv --required '' --unit EV", input: file)
@@ -573,5 +573,40 @@ test "--unit exits with 2 for any other unit, and for from-csv" with scenarios {
     expect wrong.exit_code == 2 and wrong.stdout == "" and wrong.stderr.starts_with("emsa: --unit")
     backwards = run_command("from-csv counts.csv --unit eV")
     expect backwards.exit_code == 2 and backwards.stdout == ""
+  })
+}
+
+const oxygen_header = """
+  #NPOINTS     : 3
+  #XUNITS      : eV
+  #DATATYPE    : Y
+  #XPERCHAN    : 0.1
+  #OFFSET      : 531.8
+  """
+
+fn oxygen_msa(header: Str) -> Text { file_of(header, "4066., 3996., 5015.,") }
+
+const oxygen_kev_rows = "energy (keV),count\n0.5318,4066.\n0.5319,3996.\n0.532,5015.\n"
+
+test "a rescaled CSV names its unit in the row of names" with scenarios {
+  header = oxygen_header
+    .replace(": eV", ": Energy [eV]")
+    .replace("#XPERCHAN    ", "#XPERCHAN -eV/ch")
+    .replace("#OFFSET      ", "#OFFSET -    ")
+  rescaled = header.replace("eV", "keV").replace("0.1", "0.0001").replace("531.8", "0.5318")
+  with_tool(() => {
+    expect run_command("to-csv --required '' --unit KEV", input: oxygen_msa(header))
+      == CommandResult { stdout: nickel_csv(rescaled, oxygen_kev_rows) }
+  })
+}
+
+test "a rescaled CSV doesn't take back its old unit with its old header" with scenarios {
+  with_tool(() => {
+    sheet = run_command("to-csv counts.msa --unit keV").stdout
+    rows = sheet.lines().filter(row => not row.starts_with("#")).join("\n")
+    expect run_command("from-csv --header counts.msa", input: rows)
+      == refused("energy units disagree: #XUNITS is in eV, but the energy column is in keV")
+    expect run_command("from-csv --header counts.msa --set XUNITS=keV", input: rows).stdout
+      == counts_msa.replace(": eV", ": keV").replace("0.1", "0.0001").replace("531.8", "0.5318")
   })
 }
