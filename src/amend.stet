@@ -42,7 +42,7 @@ pub fn spectrum_of(
 
   // The checks are of the header as it ends up.
   claim if succeeds {
-    required.is_met_by(result.0.header.keywords())
+    required.is_met_by(header_text.keywords(result.0.header.lines()))
       and not unit_text.is_mixed(result.0.header.lines(), (old rows).column_name)
   }
 

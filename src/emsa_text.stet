@@ -18,13 +18,18 @@ pub spec fn is_acceptable(lines: [[u8]], required: Required) -> Bool {
     and every line in lines[end(lines) + 1..] { may_follow_data(line) }
 }
 
-// The text has this spectrum's optional lines and points, and meets any list that the spectrum
-// meets.
+// The text has this spectrum's optional lines and points. It agrees with any column's name and
+// meets any list that the spectrum does.
 pub spec fn describes(text: [u8], spectrum: Spectrum) -> Bool {
   lines = lines_in(text)
   has_datatype(header(lines), "Y") == axis.is_evenly_spaced(spectrum.energies())
     and has_points(data(lines), header(lines), spectrum.points)
     and layout.other_lines(header(lines)) == layout.other_lines(spectrum.header.lines())
+    and (every column_name: [u8] {
+      if unit_text.is_mixed(header(lines), column_name) {
+        unit_text.is_mixed(spectrum.header.lines(), column_name)
+      }
+    })
     and every required: Required {
       if required.is_met_by(header_text.keywords(spectrum.header.lines())) {
         is_acceptable(lines, required)

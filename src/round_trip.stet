@@ -34,7 +34,7 @@ pub fn file_comes_back(file: Str, required: Required) -> ProofOnly<Bool> {
   proof_only(is_kept(first, last))
 }
 
-// The same, starting from a CSV.
+// The same, starting from a CSV. The header that's written agrees with the name of its energies.
 pub fn sheet_comes_back(csv: Str, required: Required) -> ProofOnly<Bool> {
   claim succeeds and result
 
@@ -50,11 +50,16 @@ pub fn sheet_comes_back(csv: Str, required: Required) -> ProofOnly<Bool> {
   prove decode(back.bytes).0 == rewritten
   last = sheet.read(decode(back.bytes).0, required)
   proof rows_decide_points(sheet_text.rows_in(rewritten), second.points, last.points)
-  proof_only(is_kept(first, last))
+  proof_only(is_kept(first, last) and agrees_with_column(second, decode(csv).0))
+}
+
+spec fn agrees_with_column(written: Spectrum, csv: [u8]) -> Bool {
+  column_name = sheet_text.energy_column_name(sheet_text.rows_in(csv))
+  not unit_text.is_mixed(written.header.lines(), column_name)
 }
 
 // What's written with --header or --set is accepted back. It has the CSV's points, and the header's
-// own lines but for those that may be set or corrected.
+// own lines but for those that may be set or corrected. It agrees with the name of the energies.
 pub fn amended_sheet_comes_back(
   csv: Str,
   header_file: Str?,
@@ -72,6 +77,8 @@ pub fn amended_sheet_comes_back(
   first = amend.spectrum_of(rows, borrowed?.header, settings, required).0
   file = emsa.write(first).0
   prove decode(there.bytes).0 == file
+  prove required.is_met_by(header_text.keywords(first.header.lines()))
+  prove emsa_text.is_acceptable(emsa_text.lines_in(file), required)
   _ = run(:to_csv, there.bytes, required)
   last = emsa.read(decode(there.bytes).0, required)
   proof data_decides_points(emsa_text.lines_in(file), points, last.points)
@@ -79,12 +86,14 @@ pub fn amended_sheet_comes_back(
   proof layout.other_lines_decide(first.header.lines(), last.header.lines(), open)
   proof_only(
     has_same_points(points, last.points)
-      and header_text.without(last.header.lines(), open) == header_text.without(source, open),
+      and header_text.without(last.header.lines(), open) == header_text.without(source, open)
+      and agrees_with_column(last, decode(csv).0),
   )
 }
 
 // What's written with --unit is accepted back. It states that unit, and has the file's quantities
 // and counts. If the file was in that unit already, it's just what's written without the option.
+// If not, its row of names states the unit too, so by the claims above no header can relabel it.
 pub fn rescaled_file_comes_back(file: Str, unit: Unit, required: Required) -> ProofOnly<Bool> {
   claim succeeds and result
 
@@ -104,6 +113,8 @@ pub fn rescaled_file_comes_back(file: Str, unit: Unit, required: Required) -> Pr
       and rescale.keeps_other_lines(first.header.lines(), last.header.lines())
       and if unit_text.is_own_unit(unit.symbol, first.header.lines()) {
         there.bytes == plain.bytes
+      } else {
+        unit_text.states(sheet_text.energy_column_name(sheet_text.rows_in(csv)), unit.symbol)
       },
   )
 }

@@ -95,25 +95,29 @@ pub proof fn corrections_keep_order(before: Header, after: Header, required: Req
 }
 
 pub proof fn corrections_keep_units_unmixed(before: Header, after: Header) {
-  require corrects_only(before, after), not unit_text.is_mixed(before.lines(), "")
-  claim not unit_text.is_mixed(after.lines(), "")
+  require corrects_only(before, after)
+  claim every column_name: [u8] {
+    if unit_text.is_mixed(after.lines(), column_name) {
+      unit_text.is_mixed(before.lines(), column_name)
+    }
+  }
 
-  unit: [u8] = if unit_text.is_stated("eV", before.lines(), "") { "keV" } else { "eV" }
-  corrections_add_no_unit(before, after, unit)
+  corrections_add_no_unit(before, after, "eV")
+  corrections_add_no_unit(before, after, "keV")
 }
 
 proof fn corrections_add_no_unit(before: Header, after: Header, unit: [u8]) {
-  require corrects_only(before, after), not unit_text.is_stated(unit, before.lines(), "")
-  claim not unit_text.is_stated(unit, after.lines(), "")
+  require corrects_only(before, after)
+  claim if any line in after.lines() { unit_text.line_states(line, unit) } {
+    any line in before.lines() { unit_text.line_states(line, unit) }
+  }
 
   prove every at in 0..after.entries.size {
-    not unit_text.line_states(after.lines()[at], unit)
-  } by {
-    if at < before.entries.size {
-      prove not unit_text.line_states(before.lines()[at], unit)
-    } else {
-      bare_label_has_no_unit(after.entries[at], unit)
+    if unit_text.line_states(after.lines()[at], unit) {
+      at < before.entries.size and unit_text.line_states(before.lines()[at], unit)
     }
+  } by {
+    if at >= before.entries.size { bare_label_has_no_unit(after.entries[at], unit) }
   }
 }
 
