@@ -53,7 +53,7 @@ To plot spectra together, give them all the same unit with `to-csv --unit eV` or
     #XPERCHAN    ,: 0.0001
     #OFFSET      ,: 0.5318
     ...
-    energy,count
+    energy (keV),count
     0.5318,4066.
     0.5319,3996.
     ...
@@ -66,6 +66,12 @@ Otherwise each energy is multiplied or divided by 1000, exactly, and so are OFFS
 they're numbers. They're written as the shortest plain decimal, so `1.5E+01` eV is `0.015` keV. The
 word that states the unit is changed in XUNITS, as in `Energy Loss (keV)`, and in any unit on OFFSET
 or XPERCHAN, as in `#OFFSET -keV`. Counts and optional keywords aren't rescaled.
+
+A rescaled CSV's row of names is `energy (keV),count` or `energy (eV),count`. So if its `#` rows are
+dropped, `from-csv --header` with the original is refused for mixed units, until you add
+`--set XUNITS=keV` or `--set XUNITS=eV`. If the original's OFFSET or XPERCHAN states the old unit too,
+no setting can change that, so keep the `#` rows or do without `--header`. **A rescaled CSV that has
+lost its row of names too** states no unit, and takes that of any header that it's given.
 
 ## Giving a processed CSV its header back
 Say that another tool has cropped samples/counts.msa, subtracted its background and saved just two
@@ -188,6 +194,9 @@ Proved with `--unit`, for every UTF-8 file, both units and every list:
 - **Every energy is exactly the same quantity as in the file,** going by XUNITS before and after. The
   CSV's XUNITS states the unit that you asked for.
 - **Every count keeps its spelling and its place.**
+- **A rescaled CSV that keeps its row of names is never written under a header that states the other
+  unit.** That row states the new unit, and whatever options `from-csv` has, the header that it writes
+  agrees with the row.
 - A file is accepted just when it would be without the option, and its XUNITS states eV or keV. If
   it's in the unit already, the output is the same as without the option.
 - The CSV is accepted back with the same list. Its header lines keep their keywords and their order,

@@ -59,12 +59,16 @@ pub fn run_in_unit(input: [u8], unit: Unit, required: Required) -> Converted {
     == (emsa_text.is_acceptable(lines, required)
       and unit_text.has_own_unit(emsa_text.header(lines)))
   claim if succeeds and is_utf8(input) {
-    result.bytes == sheet.write(rescale.in_unit(emsa.read(source, required), unit))
+    result.bytes == sheet_in_unit(emsa.read(source, required), unit)
   }
 
   (text, encoding) = decode(input)
-  rescaled = rescale.in_unit(emsa.read(text, required), unit)
-  Converted { bytes: encode(sheet.write(rescaled), encoding) }
+  Converted { bytes: encode(sheet_in_unit(emsa.read(text, required), unit), encoding) }
+}
+
+fn sheet_in_unit(take original: Spectrum, unit: Unit) -> Text {
+  is_rescaled = energy_unit.of_energies(original.header) != unit
+  sheet.write(rescale.in_unit(original, unit), if is_rescaled { unit } else { none })
 }
 
 // All that's kept of the file that --header names. It has none of that file's points.

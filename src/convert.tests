@@ -40,7 +40,7 @@ test "CSV is Y-only just when its gaps are equal, and its points come back" (
 
 // Returns each energy in millionths, as std's decimal reader finds it, and each count's text.
 fn points_in(sheet: [u8]) -> List<(Int?, Text)> {
-  rows = sheet.utf8_lossy().cut_text("energy,count\n").1 else panic("the CSV has no column names")
+  rows = sheet.utf8_lossy().cut_text(",count\n").1 else panic("the CSV has no column names")
   rows.lines().map(row => (decimal.read(row.cut(',').0, 6), Text(row.cut(',').1 else "")))
 }
 
@@ -422,7 +422,7 @@ test "--unit agrees with a slow model, and its CSV comes back" (
   }
 
   file.add("#SPECTRUM:\n")
-  sheet.add("#SPECTRUM,:\n#ENDOFDATA,:\nenergy,count\n")
+  sheet.add("#SPECTRUM,:\n#ENDOFDATA,:\nenergy ({other.symbol}),count\n")
   for position, row in rows {
     nudge = Int(is_pairs and row.is_nudged == true)
     energy = Int(axis.offset.1) + Int(axis.step.1) * position + nudge
@@ -436,6 +436,10 @@ test "--unit agrees with a slow model, and its CSV comes back" (
   nothing = Required.nothing()
   expect run_in_unit(input, own, nothing) == run(:to_csv, input, nothing)
   expect run_in_unit(input, other, nothing) == Converted { bytes: encode(sheet, encoding) }
+
+  // Without its header rows, it can't take the file's header back.
+  bare_rows = sheet.cut_text("#ENDOFDATA,:\n").1 else panic("the CSV has that row")
+  expect run_amended(bare_rows, borrow(input), [], nothing) fails :mixed_units(_, _)
 
   // Back in the file's own unit, the points are the ones that it started with.
   back = run_in_unit(from_csv(encode(sheet, encoding)), own, nothing).bytes

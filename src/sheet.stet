@@ -7,7 +7,7 @@ part proofs/sheet, proofs/sheet_writing
 
 import csv
 import system
-import ./energy_unit
+import ./energy_unit { Unit }
 import ./header { Entry, Header }
 import ./header_text { carried, keyword }
 import ./numeral
@@ -17,8 +17,17 @@ import ./sheet_text { holds, is_header_row, is_point_row, line_in }
 import ./spectrum { Point, Spectrum, read_number }
 import ./unit_text
 
-pub fn write(spectrum: Spectrum) -> Text {
+// With a unit, the row of names states it, so that it's still known if the header rows are dropped.
+pub fn write(spectrum: Spectrum, unit: Unit? = none) -> Text {
+  proved require if unit is some(named) {
+    unit_text.is_own_unit(named.symbol, spectrum.header.lines())
+  }
+
   claim sheet_text.describes(result, spectrum)
+  claim if unit is some(named) {
+    unit_text.states(sheet_text.energy_column_name(sheet_text.rows_in(result)), named.symbol)
+  }
+
   claim not result.starts_with("\u{feff}")
 
   var out = Rows.new()
@@ -36,21 +45,30 @@ pub fn write(spectrum: Spectrum) -> Text {
   spec entries =
     with_markers(header, header.data_start != usual.data_start, header.data_end != usual.data_end)
 
-  out.add(["energy", "count"])
+  out.add([energy_name(unit), "count"])
   for at, point in spectrum.points {
-    invariant out.written == all_rows(entries, spectrum.points[..at])
+    invariant out.written == all_rows(entries, unit, spectrum.points[..at])
 
     out.add([point.energy.text, point.count.text])
   }
 
   text = out.into_text()
+  proof name_states_its_unit(unit)
+  proof unit_text.own_unit_is_stated(header.lines())
   proof rows_describe(
     text,
     spectrum,
+    unit,
     header.data_start != usual.data_start,
     header.data_end != usual.data_end,
   )
   text
+}
+
+table energy_name(unit: Unit?) -> Str {
+  none       => "energy"
+  some(:ev)  => "energy (eV)"
+  some(:kev) => "energy (keV)"
 }
 
 // A CSV that's being written, and the cells that a reader will find in it.

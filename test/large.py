@@ -59,6 +59,6 @@ for file in original, pairs:
     for own, unit, power in ("eV", "keV", -3), ("keV", "eV", 3):
         rescaled = convert("to-csv", f"#XUNITS: {own}\r\n{file}", "--unit", unit)
         assert rescaled.startswith(f"#XUNITS,: {unit}\n")
-        assert rescaled.splitlines()[-POINTS:] == [
+        assert rescaled.splitlines()[-POINTS - 1:] == [f"energy ({unit}),count"] + [
             f"{energy.scaleb(power).normalize():f},{count}" for energy, count in points]
         assert ("#DATATYPE: Y\r\n" in convert("from-csv", rescaled)) == (file is original)

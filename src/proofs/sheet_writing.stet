@@ -19,10 +19,10 @@ spec fn point_row(point: Point) -> [[u8]] { [point.energy.text.bytes, point.coun
 
 spec fn entry_rows(entries: [Entry]) -> [[[u8]]] { entries.map(entry => entry_row(entry)) }
 
-spec fn names_row() -> [[u8]] { ["energy", "count"] }
+spec fn names_row(unit: Unit?) -> [[u8]] { [energy_name(unit), "count"] }
 
-spec fn all_rows(entries: [Entry], points: [Point]) -> [[[u8]]] {
-  entry_rows(entries) + [names_row()] + points.map(point => point_row(point))
+spec fn all_rows(entries: [Entry], unit: Unit?, points: [Point]) -> [[[u8]]] {
+  entry_rows(entries) + [names_row(unit)] + points.map(point => point_row(point))
 }
 
 proof fn entry_row_reads_back(entry: Entry) {
@@ -43,9 +43,14 @@ proof fn point_row_reads_back(point: Point) {
   prove row[0].trim() == row[0] and row[1].trim() == row[1]
 }
 
-proof fn names_row_reads_back() {
-  claim sheet_text.unpadded(names_row()) == names_row() and sheet_text.are_column_names(names_row())
-  claim not unit_text.states(names_row()[0], "eV") and not unit_text.states(names_row()[0], "keV")
+proof fn names_row_reads_back(unit: Unit?) {
+  spec row = names_row(unit)
+  claim sheet_text.unpadded(row) == row and sheet_text.are_column_names(row)
+}
+
+proof fn name_states_its_unit(unit: Unit?) {
+  claim unit_text.states(energy_name(unit), "eV") == (unit is some(:ev))
+  claim unit_text.states(energy_name(unit), "keV") == (unit is some(:kev))
 }
 
 proof fn nothing_to_leave_out(rows: [[[u8]]]) {
@@ -53,8 +58,8 @@ proof fn nothing_to_leave_out(rows: [[[u8]]]) {
   claim sheet_text.filled(rows) == rows
 }
 
-proof fn all_rows_read_back(entries: [Entry], points: [Point]) {
-  spec rows = all_rows(entries, points)
+proof fn all_rows_read_back(entries: [Entry], unit: Unit?, points: [Point]) {
+  spec rows = all_rows(entries, unit, points)
   claim sheet_text.filled(rows) == rows
   claim sheet_text.header_size(rows) == entries.size
     and sheet_text.data_start(rows) == entries.size + 1
@@ -62,7 +67,7 @@ proof fn all_rows_read_back(entries: [Entry], points: [Point]) {
   claim every row in rows[..entries.size] { is_header_row(row) }
   claim every row in rows[entries.size + 1..] { is_point_row(row) }
   claim sheet_text.has_points(rows, points)
-  claim sheet_text.energy_column_name(rows) == names_row()[0]
+  claim sheet_text.energy_column_name(rows) == names_row(unit)[0]
 
   prove every at in 0..entries.size {
     sheet_text.unpadded(rows[at]) == rows[at]
@@ -80,7 +85,7 @@ proof fn all_rows_read_back(entries: [Entry], points: [Point]) {
     point_row_reads_back(points[at - entries.size - 1])
   }
 
-  names_row_reads_back()
+  names_row_reads_back(unit)
   nothing_to_leave_out(rows)
 }
 
@@ -105,15 +110,23 @@ proof fn markers_stay_in_order(header: Header, has_start: Bool, has_end: Bool, r
   }
 }
 
-proof fn rows_describe(text: [u8], spectrum: Spectrum, has_start: Bool, has_end: Bool) {
+proof fn rows_describe(
+  text: [u8],
+  spectrum: Spectrum,
+  unit: Unit?,
+  has_start: Bool,
+  has_end: Bool,
+) {
   require sheet_text.is_csv(text)
   require csv.table_of(csv.without_bom(text, true), ',')
-    == all_rows(with_markers(spectrum.header, has_start, has_end), spectrum.points)
+    == all_rows(with_markers(spectrum.header, has_start, has_end), unit, spectrum.points)
+  require not unit_text.is_mixed(spectrum.header.lines(), energy_name(unit))
   claim sheet_text.describes(text, spectrum)
+  claim sheet_text.energy_column_name(sheet_text.rows_in(text)) == energy_name(unit)
 
-  all_rows_read_back(with_markers(spectrum.header, has_start, has_end), spectrum.points)
+  all_rows_read_back(with_markers(spectrum.header, has_start, has_end), unit, spectrum.points)
   markers_are_not_carried(spectrum.header, has_start, has_end)
-  names_row_reads_back()
+  names_row_reads_back(unit)
   prove every required: Required {
     if required.is_met_by(header_text.keywords(spectrum.header.lines())) {
       sheet_text.is_acceptable(sheet_text.rows_in(text), required)
