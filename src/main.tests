@@ -610,3 +610,50 @@ test "a rescaled CSV doesn't take back its old unit with its old header" with sc
       == counts_msa.replace(": eV", ": keV").replace("0.1", "0.0001").replace("531.8", "0.5318")
   })
 }
+
+test "a step or an offset in another unit isn't read as eV" with scenarios {
+  with_tool(() => {
+    milli = oxygen_msa(oxygen_header.replace("#XPERCHAN    : 0.1", "#XPERCHAN -meV: 100"))
+    reason = "energy units disagree: #XUNITS is in eV, but the unit on #XPERCHAN isn't eV or keV"
+    expect run_command("to-csv --required ''", input: milli) == refused(reason)
+
+    write_file("milli.msa", milli)
+    expect run_command("from-csv --required '' --header milli.msa --set XUNITS=meV", input: "1,2")
+      == CommandResult { exit_code: 1, stderr: "emsa: milli.msa: {reason}\n" }
+
+    voltage = oxygen_msa(oxygen_header.replace("#OFFSET      : 531.8", "#OFFSET-VOLTAGE: 5"))
+    expect run_command("to-csv --required ''", input: voltage)
+      == refused(reason.replace("XPERCHAN", "OFFSET"))
+  })
+}
+
+test "an offset in another unit is refused beside a column in eV, even for pairs" with scenarios {
+  rows = "Energy (eV),count\n531.8,4066.\n531.9,3996.\n532.5,5015.\n"
+  sheet = nickel_csv("#DATATYPE    : XY\n#OFFSET-VOLTAGE: 5", rows)
+  with_tool(() => {
+    expect run_command("from-csv --required ''", input: sheet) == refused(
+      "energy units disagree: the energy column is in eV, but the unit on #OFFSET isn't eV or keV"
+    )
+  })
+}
+
+test "a header that's all in meV is borrowed, and its titles become one" with scenarios {
+  header = """
+    #NPOINTS     : 3
+    #XUNITS      : meV
+    #DATATYPE    : Y
+    #XPERCHAN -meV: 2
+    #OFFSET -meV : 40
+    ##ALPHA-1    : 3.1
+    ##ALPHA-2    : 4.2
+    """
+  added = "#FORMAT      : EMSA/MAS Spectral Data File\n#VERSION     : 1.0\n"
+  fitted = header.replace("#XUNITS", "#NCOLUMNS    : 1\n#XUNITS")
+  file = file_of("{added}#TITLE       : Phonons, net\n{fitted}", "5,\n9,\n4,")
+  command = "from-csv --required '' --header phonon.msa --set 'TITLE=Phonons, net'"
+  with_tool(() => {
+    write_file("phonon.msa", oxygen_msa("#TITLE       : Phonons\n#Title: second line\n{header}"))
+    expect run_command(command, input: "energy,count\n40,5\n42,9\n44,4\n")
+      == CommandResult { stdout: file.replace("\n", "\r\n") }
+  })
+}
