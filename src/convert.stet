@@ -31,7 +31,7 @@ pub fn run(direction: Direction, input: [u8], required: Required) -> Converted {
       sheet_text.is_csv(source) and sheet_text.is_acceptable(sheet_text.rows_in(source), required)
   }
 
-  claim if states_ev_and_kev(direction, source) { fails }
+  claim if has_mixed_units(direction, source) { fails }
 
   claim if succeeds and direction is :to_csv and is_utf8(input) {
     result.bytes == sheet.write(emsa.read(source, required))
@@ -118,7 +118,7 @@ pub fn run_amended(
   Converted { bytes: encode(written, encoding), changes: corrections + changes }
 }
 
-spec fn states_ev_and_kev(direction: Direction, source: [u8]) -> Bool {
+spec fn has_mixed_units(direction: Direction, source: [u8]) -> Bool {
   match direction {
     :to_csv => unit_text.is_mixed(emsa_text.header(emsa_text.lines_in(source)), "")
     :from_csv => {

@@ -323,6 +323,8 @@ test "both formats accept a header just when it's in order, and carry it in any 
 // A way to write a unit, and what it states. The proofs take that from `unit_text`. This doesn't.
 table Wording | text: Str          | unit: Str {
   silent      | ""                 | ""
+  blank       | " \t"              | ""
+  sign        | "-"                | ""
   other       | "nm"               | ""
   milli       | "meV"              | ""
   longer      | "keVs level"       | ""
@@ -334,10 +336,15 @@ table Wording | text: Str          | unit: Str {
   kev_first   | "meV KEV eV"       | "keV"
 }
 
+// On OFFSET or XPERCHAN, anything but blanks is a unit.
+fn Wording.after_dash(self) -> Str {
+  if @unit == "" and self is not :silent | :blank { "other" } else { @unit }
+}
+
 // These have units too, but not those of the energies.
 const decoys = "#YUNITS: eV\n##XUNITS: keV\n#XUNITS -keV:\n#OFFSET VOLTAGE -eV: 1\n#BEAMKV keV: 2\n"
 
-test "a file is refused just when it states both eV and keV, and otherwise comes back" (
+test "a file is refused just when its units are mixed, and otherwise comes back" (
   xunits: (Wording?, Wording?),
   offset: Wording,
   step: Wording,
@@ -348,7 +355,7 @@ test "a file is refused just when it states both eV and keV, and otherwise comes
   var header = decoys + "#DATATYPE: {if is_pairs { "XY" } else { "Y" }}\n"
   header.add("#OFFSET -{offset.text}: 5\n#XPERCHAN-{step.text}: 5\n")
   var stated = List<(Str, Str)>()
-  stated.extend([("#OFFSET", offset.unit), ("#XPERCHAN", step.unit)])
+  stated.extend([("#OFFSET", offset.after_dash()), ("#XPERCHAN", step.after_dash())])
   for line in [xunits.0, xunits.1] {
     wording = line else continue
     header.add("#xunits: {wording.text}\n")
@@ -370,12 +377,18 @@ test "a file is refused just when it states both eV and keV, and otherwise comes
 
 // `stated` has each place in the input, and the unit that it states.
 fn expect_units_checked(direction: Direction, input: Str, stated: [(Str, Str)]) {
-  is_mixed = stated.any(place => place.1 == "eV") and stated.any(place => place.1 == "keV")
+  is_mixed = Set.of(stated.map(place => Text(place.1)).filter(unit => unit != "")).size > 1
   written = run(direction, input, Required.parse("")) catch Refusal(refusal) {
     expect is_mixed
     (first, some(second)) = refusal.message().cut(',') else panic("the reason has one place")
-    expect stated.any(place => first.ends_with("{place.0} is in eV") and place.1 == "eV")
-    expect stated.any(place => second.ends_with("{place.0} is in keV") and place.1 == "keV")
+    if second.contains("the unit on") {
+      expect stated.any(place => first.ends_with("{place.0} is in {place.1}"))
+      expect stated.any(place => second.contains("{place.0} isn't") and place.1 == "other")
+    } else {
+      expect stated.any(place => first.ends_with("{place.0} is in eV") and place.1 == "eV")
+      expect stated.any(place => second.ends_with("{place.0} is in keV") and place.1 == "keV")
+    }
+
     return
   }
 

@@ -36,6 +36,12 @@ pub spec fn label(line: [u8]) -> [u8] { line.cut(':').0 }
 
 pub spec fn rest(line: [u8]) -> [u8] { line.cut(':').1 else "" }
 
+// The whole label, unit included, in capitals and without its blanks.
+pub spec fn full_name(line: [u8]) -> [u8] {
+  opaque
+  label(line).filter(byte => not spaces.has(byte)).map(byte => byte.upper_ascii())
+}
+
 pub spec fn keyword(line: [u8]) -> [u8] {
   opaque
   keyword_of(label(line).strip_prefix("#") else "")

@@ -1,11 +1,24 @@
 // What a file says about the unit of its energies. Only claims use this, to judge the code in
 // energy_unit.stet and rescale.stet.
-import ./header_text { keyword, label, rest }
+import ./header_text { full_name, keyword, label, rest }
 import ./numeral
 
-// The column's name is empty unless the file is a CSV that has one.
+// One place states eV or keV, and another has a different unit. The column's name is empty unless
+// the file is a CSV that has one.
 pub spec fn is_mixed(lines: [[u8]], column_name: [u8]) -> Bool {
-  is_stated("eV", lines, column_name) and is_stated("keV", lines, column_name)
+  in_ev = is_stated("eV", lines, column_name)
+  in_kev = is_stated("keV", lines, column_name)
+  in_ev and in_kev or (in_ev or in_kev) and any line in lines { has_other_unit(line) }
+}
+
+// It's an OFFSET or XPERCHAN whose unit states neither eV nor keV. A dash alone isn't a unit.
+pub spec fn has_other_unit(line: [u8]) -> Bool {
+  opaque
+  (keyword(line) == "OFFSET" or keyword(line) == "XPERCHAN")
+    and full_name(line) != "#" + keyword(line)
+    and full_name(line) != "#" + keyword(line) + "-"
+    and not states(label(line), "eV")
+    and not states(label(line), "keV")
 }
 
 pub spec fn is_stated(unit: [u8], lines: [[u8]], column_name: [u8]) -> Bool {
