@@ -19,10 +19,13 @@
    corrected or converted comes through byte for byte and in order, and checksums don't come through.
 7. A refused file produces no output, and `--out` never overwrites the input's file, whether that's
    named or given with `<`, nor the file that `--header` borrows from.
-8. A file that states both eV and keV for its energies, after any settings, is never converted.
+8. A file that states both eV and keV for its energies, after any settings, is never converted. Nor
+   is one that states either, and has a unit on OFFSET or XPERCHAN that states neither.
 9. Whatever the program writes, it accepts back with the same required list, with every energy and
    count.
 10. What `from-csv` writes has exactly the CSV's energies and counts, never a borrowed file's.
+11. A CSV that `--unit` rescaled, and that keeps its row of names, is never written under a header
+    that states the other unit.
 
 ## Other rules
 - A user-defined `##NAME` isn't `#NAME`, and a name starts right after its `#`.

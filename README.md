@@ -159,8 +159,14 @@ SPECTRUM and ENDOFDATA have no unit. `--required` takes keywords of several word
 A file can state its energy unit in four places: the value of any XUNITS line, the unit on OFFSET,
 the unit on XPERCHAN, and the name of a CSV's energy column. A place states the first of its words
 that is `eV` or `keV`, in any case, where a word is a whole run of the letters A to Z. If one place
-states eV and another keV, the file is refused, whatever `--required` says. **Only eV and keV are
-compared**, so `meV` or `nm` goes unnoticed beside either. Only `--unit` converts a unit.
+states eV and another keV, the file is refused for mixed units, whatever `--required` says. So it is
+if any place states eV or keV, and OFFSET or XPERCHAN has a unit that states neither, as in
+`#XPERCHAN -meV` or `#OFFSET-VOLTAGE`. A dash with only blanks after it doesn't count as a unit. That
+goes for both commands, both layouts and a borrowed file. Only `--unit` converts a unit.
+
+**No other units are compared.** A file that's all in meV converts, but so does one with a step in meV
+and an offset in nm, and there `#OFFSET-VOLTAGE` is still taken for OFFSET. Another unit in XUNITS or
+in a column's name goes unnoticed, as with `#XUNITS: meV` beside `#OFFSET -eV`.
 
 ## What's proved and what's tested
 Proved for every UTF-8 file, which includes plain ASCII, and for every list of required keywords,
@@ -175,7 +181,7 @@ without `--header`, `--set` or `--unit`:
 - **CSV is written as Y-only just when all its gaps are equal.** DATATYPE is then Y, and the OFFSET
   and XPERCHAN that are written give back every energy. Otherwise DATATYPE is XY.
 - **A file is accepted just when it should be:** it's well formed, it has the required keywords in
-  order, any NPOINTS agrees with its data, and it doesn't state both eV and keV for its energies.
+  order, any NPOINTS agrees with its data, and its energy units aren't mixed.
 - **No line stands in for another keyword.** A line has a keyword only if its name is that keyword,
   followed by nothing but blanks and a unit. But anything after a dash counts as a unit, so
   `#OFFSET-VOLTAGE` is taken for OFFSET.
@@ -186,7 +192,7 @@ Proved with `--header` or `--set`, for every UTF-8 CSV and borrowed file, and ev
 - **Header lines come through byte for byte and in order,** and none is added. The exceptions are
   checksums, the keywords that you set, and DATATYPE, OFFSET, XPERCHAN and NCOLUMNS. If the CSV has no
   header rows, NPOINTS may change too, and a missing NPOINTS, FORMAT or VERSION may be added.
-- **The header doesn't state both eV and keV** after the settings, counting the column's name.
+- **The header's energy units aren't mixed** after the settings, counting the column's name.
 - A file can be borrowed from just when `to-csv --required ''` accepts it, and never for a CSV that
   has header rows.
 

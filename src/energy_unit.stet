@@ -1,4 +1,4 @@
-// Finds and changes the words that state eV or keV, and refuses a file that states both.
+// Finds and changes the words that state eV or keV, and refuses a file whose units are mixed.
 part proofs/energy_unit
 
 import ./header { Entry, Header }
@@ -19,9 +19,27 @@ pub fn Unit.parse(word: [u8]) -> Unit? {
 pub fn check(header: Header, column_name: Str) {
   claim fails == unit_text.is_mixed(header.lines(), column_name)
 
-  in_ev = place_stating("eV", header, column_name) else return
-  in_kev = place_stating("keV", header, column_name) else return
-  fail Refusal.mixed_units(in_ev, in_kev)
+  in_ev = place_stating("eV", header, column_name)
+  in_kev = place_stating("keV", header, column_name)
+  (place, unit) = match (in_ev, in_kev) {
+    (some(first), some(second)) => fail Refusal.mixed_units(first, second)
+    (some(first), none) => (first, Unit.ev)
+    (none, some(first)) => (first, Unit.kev)
+    (none, none) => return
+  }
+
+  if header.entries.first_where(entry => has_other_unit(entry)) is some(entry) {
+    fail Refusal.other_unit(place, unit.symbol, entry.keyword)
+  }
+}
+
+// A dash alone isn't a unit.
+fn has_other_unit(entry: Entry) -> Bool {
+  claim result == unit_text.has_other_unit(entry.bytes())
+
+  if entry.keyword is not "OFFSET" | "XPERCHAN" { return false }
+  name = entry.full_name()
+  name != "#{entry.keyword}" and name != "#{entry.keyword}-" and not states_a_unit(entry.label)
 }
 
 // Names the first place that states the unit, for the user.

@@ -28,11 +28,18 @@ fn verdict(lines: Str, column_name: Str) -> Text {
 }
 
 test verdict {
-  "#XUNITS: eV|#XUNITS: keV", ""              => "#XUNITS is in eV, but another #XUNITS is in keV"
-  "#OFFSET keV: 1", "energy/eV"               => "the energy column is in eV, but #OFFSET is in keV"
-  "#XUNITS: nm|#OFFSET mm: 1", "energy (keV)" => "accepted"
-  "#XUNITS: keV|#OFFSET: 1 eV", ""            => "accepted"
-  "#XUNITS: keV|#CHOFFSET -eV: 1", ""         => "accepted"
+  "#XUNITS: eV|#XUNITS: keV", ""           => "#XUNITS is in eV, but another #XUNITS is in keV"
+  "#OFFSET keV: 1", "energy/eV"            => "the energy column is in eV, but #OFFSET is in keV"
+  "#XUNITS: nm|#OFFSET: 1", "energy (keV)" => "accepted"
+  "#XUNITS: nm|#OFFSET mm: 1", "energy"    => "accepted"
+  "#XUNITS: keV|#OFFSET: 1 eV", ""         => "accepted"
+  "#XUNITS: keV|#CHOFFSET -eV: 1", ""      => "accepted"
+}
+
+test "a unit that needs no dash is compared too" {
+  line = "#offset{each(" mm", "\t(NM) ", " s", " kV")}: 1"
+  expect verdict("#XUNITS: nm|{line}", "energy (keV)")
+    == "the energy column is in keV, but the unit on #OFFSET isn't eV or keV"
 }
 
 test restated {

@@ -123,6 +123,13 @@ pub fn Entry.reworded(self, label: Str, rest: Str) -> Entry {
 
 pub fn Entry.line(self) -> Text { "{@label}:{@rest}" }
 
+// The whole label, unit included, in a form that ignores case and blanks.
+pub fn Entry.full_name(self) -> List<u8> {
+  claim result == header_text.full_name(@bytes())
+
+  @label.bytes.filter(byte => not byte.is_space()).map(byte => byte.upper_ascii())
+}
+
 pub fn Entry.value(self) -> Str { @rest.trim() }
 
 // CRC32C took the place of CHECKSUM in a later edition of the format.

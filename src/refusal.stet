@@ -9,6 +9,7 @@ pub type Refusal =
   | bad_value(keyword: Text, value: Text, expected: Text)
   | wrong_point_count(declared: Int, found: Int)
   | mixed_units(in_ev: Text, in_kev: Text)
+  | other_unit(place: Text, unit: Text, keyword: Text)
   | no_energy_unit
   | has_header_rows
   | setting_not_ascii(keyword: Text)
@@ -39,6 +40,8 @@ pub fn Refusal.message(self) -> Text {
       second = if in_kev == in_ev { "another {in_kev}" } else { in_kev }
       "energy units disagree: {in_ev} is in eV, but {second} is in keV"
     }
+    :other_unit(place, unit, keyword) =>
+      "energy units disagree: {place} is in {unit}, but the unit on #{keyword} isn't eV or keV"
     :no_energy_unit => "--unit needs an #XUNITS value that states eV or keV"
     :has_header_rows => "the CSV has header rows of its own, so it can't take --header"
     :setting_not_ascii(keyword) =>

@@ -60,6 +60,7 @@ fn header_in(original: Header, unit: Unit) -> Header {
   claim keeps_other_lines(original.lines(), result.lines())
   claim if unit_text.has_own_unit(original.lines()) { is_own_unit(unit.symbol, result.lines()) }
   claim not unit_text.is_stated(other_symbol(unit), result.lines(), "")
+  claim adds_no_other_unit(original.lines(), result.lines())
 
   var header = copy original
   for at, entry in original.entries { header.replace(at, entry_in(entry, unit)) }

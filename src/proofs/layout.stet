@@ -104,6 +104,17 @@ pub proof fn corrections_keep_units_unmixed(before: Header, after: Header) {
 
   corrections_add_no_unit(before, after, "eV")
   corrections_add_no_unit(before, after, "keV")
+  prove every at in 0..after.entries.size {
+    if unit_text.has_other_unit(after.lines()[at]) {
+      at < before.entries.size and unit_text.has_other_unit(before.lines()[at])
+    }
+  } by {
+    if at >= before.entries.size {
+      bare_label_has_no_unit(after.entries[at], "eV")
+    } else {
+      unit_text.label_decides_other_unit(before.lines()[at], after.lines()[at])
+    }
+  }
 }
 
 proof fn corrections_add_no_unit(before: Header, after: Header, unit: [u8]) {
@@ -124,6 +135,7 @@ proof fn corrections_add_no_unit(before: Header, after: Header, unit: [u8]) {
 proof fn bare_label_has_no_unit(entry: header.Entry, unit: [u8]) {
   require describes_data(entry.keyword), entry.has_bare_label()
   claim not unit_text.line_states(entry.bytes(), unit)
+  claim not unit_text.has_other_unit(entry.bytes())
 
   prove not unit_text.states("#OFFSET      ", unit)
   prove not unit_text.states("#XPERCHAN    ", unit)

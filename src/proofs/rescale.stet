@@ -4,10 +4,17 @@ spec fn other_symbol(unit: Unit) -> [u8] {
   if unit is :ev { "keV" } else { "eV" }
 }
 
+spec fn adds_no_other_unit(before: [[u8]], after: [[u8]]) -> Bool {
+  if any line in after { unit_text.has_other_unit(line) } {
+    any line in before { unit_text.has_other_unit(line) }
+  }
+}
+
 spec fn is_entry_in(after: Entry, before: Entry, unit: Unit) -> Bool {
   after.keyword == before.keyword
     and (after == before or has_energy_unit(before.keyword))
     and not line_states(after.bytes(), other_symbol(unit))
+    and (not unit_text.has_other_unit(after.bytes()) or unit_text.has_other_unit(before.bytes()))
     and if before.keyword == "XUNITS"
         and (unit_text.states(before.rest, "eV") or unit_text.states(before.rest, "keV")) {
           unit_text.states(after.rest, unit.symbol)
@@ -20,6 +27,7 @@ proof fn entries_decide_lines(after: Header, before: Header, unit: Unit) {
   claim keeps_other_lines(before.lines(), after.lines())
   claim if unit_text.has_own_unit(before.lines()) { is_own_unit(unit.symbol, after.lines()) }
   claim not unit_text.is_stated(other_symbol(unit), after.lines(), "")
+  claim adds_no_other_unit(before.lines(), after.lines())
 
   before.lines_have_keywords()
   after.lines_have_keywords()
