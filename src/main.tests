@@ -657,3 +657,17 @@ test "a header that's all in meV is borrowed, and its titles become one" with sc
       == CommandResult { stdout: file.replace("\n", "\r\n") }
   })
 }
+
+test "--set doesn't choose between lines with different names" with scenarios {
+  with_tool(() => {
+    write_file("angles.msa", oxygen_msa("{oxygen_header}\n##ALPHA-1    : 3.1\n##ALPHA-2    : 4.2"))
+    command = "from-csv --required '' --header angles.msa --set '##ALPHA=9'"
+    expect run_command(command, input: "eV,Net\n531.9,12.5\n532.0,1031.0\n") == refused(
+      `can't set ##ALPHA, since its lines have different names: "##ALPHA-1" and "##ALPHA-2"`
+    )
+
+    sheet = counts_csv.replace("#OWNER", "#TIME-ZONE   ,: UTC\n#OWNER")
+    expect run_command("from-csv --set TIME=10:00", input: sheet)
+      == refused(`can't set #TIME, since its lines have different names: "#TIME" and "#TIME-ZONE"`)
+  })
+}
