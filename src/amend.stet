@@ -40,6 +40,9 @@ pub fn spectrum_of(
     without(result.0.header.lines(), open) == without(source, open)
   }
 
+  // Whatever is set or corrected, no name is lost.
+  claim if succeeds { header_text.keeps_names(source, result.0.header.lines()) }
+
   // The checks are of the header as it ends up.
   claim if succeeds {
     required.is_met_by(header_text.keywords(result.0.header.lines()))

@@ -52,13 +52,23 @@ const standard_list =
 
 data Line { keyword: Text, label: Text, value: Text }
 
-data Model { lines: List<Line>, required: List<Text>, corrected: List<Text> = [] }
+data Model {
+  lines: List<Line>,
+  required: List<Text>,
+  corrected: List<Text> = [],
+  is_in_doubt: Bool = false,
+}
 
 fn Model.value(self, keyword: Str) -> Text? {
   @lines.first_where(line => line.keyword == keyword)?.value
 }
 
 fn Model.set(edit self, keyword: Str, value: Str) {
+  names = @lines
+    .filter(line => line.keyword == keyword)
+    .map(line => line.label.lower_ascii().words().list().join(""))
+  if Set.of(names).size > 1 { @is_in_doubt = true }
+
   var lines = List<Line>()
   for line in @lines {
     if line.keyword != keyword {
@@ -103,19 +113,23 @@ fn Model.is_acceptable(self) -> Bool {
   var found = @lines.map(line => line.keyword).filter(keyword => @required.has(keyword))
   found.dedup()
   found == @required
+    and not @is_in_doubt
     and not (@lines.any(line => line.label.ends_with("-eV"))
       and @lines.any(line => line.value == "keV"))
 }
 
 fn items(list: Str) -> List<Text> { list.replace(",", " ").words().map(word => Text(word)) }
 
-table Key | keyword: Str | label: Str    | value: Str {
-  format  | "FORMAT"     | "#Format"     | "mine"
-  title   | "TITLE"      | "#title  "    | "a, b "
-  owner   | "OWNER"      | "#OWNER"      | ""
-  xunits  | "XUNITS"     | "#XUNITS"     | "keV"
-  beam    | "BEAMKV"     | "#BEAMKV -kV" | "120"
-  own     | "#OFFSET"    | "##OFFSET"    | "µ"
+table Key  | keyword: Str | label: Str      | value: Str {
+  format   | "FORMAT"     | "#Format"       | "mine"
+  title    | "TITLE"      | "#title  "      | "a, b "
+  owner    | "OWNER"      | "#OWNER"        | ""
+  xunits   | "XUNITS"     | "#XUNITS"       | "keV"
+  beam     | "BEAMKV"     | "#BEAMKV -kV"   | "120"
+  tight    | "BEAMKV"     | "#beamkv-\tk v" | "80"
+  undashed | "BEAMKV"     | "#BEAMKV kV"    | "100"
+  sequel   | "TITLE"      | "#TITLE-2"      | "c"
+  own      | "#OFFSET"    | "##OFFSET"      | "µ"
 }
 
 table Demand | list: Str {
@@ -179,8 +193,10 @@ test "two columns get the header that the model gives them, and come back" (
 
   model.fit(energies, is_even)
   var arguments = List<Text>()
-  for key in Set.of(keys.first_items(4)) {
-    arguments.push("#{key.keyword.lower_ascii()}={key.value}")
+  for key in keys.first_items(4) {
+    start = "#{key.keyword.lower_ascii()}="
+    if arguments.any(earlier => earlier.starts_with(start)) { continue }
+    arguments.push(start + key.value)
     model.set(key.keyword, key.value)
   }
 

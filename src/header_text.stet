@@ -113,6 +113,17 @@ pub spec fn changes_only(before: [[u8]], after: [[u8]], name: [u8]) -> Bool {
   }
 }
 
+// Each line is still there under its name, or has become one with another that has the same name.
+pub spec fn keeps_names(before: [[u8]], after: [[u8]]) -> Bool {
+  every line in before {
+    any kept in after { is_named_alike(kept, line) }
+  }
+}
+
+pub spec fn is_named_alike(first: [u8], second: [u8]) -> Bool {
+  keyword(first) == keyword(second) and full_name(first) == full_name(second)
+}
+
 // The keywords of a file that has these lines before its SPECTRUM line.
 pub spec fn keywords(lines: [[u8]]) -> [[u8]] {
   lines.map(line => keyword(line)) + ["SPECTRUM", "ENDOFDATA"]
