@@ -26,10 +26,14 @@
 10. What `from-csv` writes has exactly the CSV's energies and counts, never a borrowed file's.
 11. A CSV that `--unit` rescaled, and that keeps its row of names, is never written under a header
     that states the other unit.
+12. `--set` never drops a line whose name differs from that of the line it keeps, apart from case and
+    blanks.
 
 ## Other rules
 - A user-defined `##NAME` isn't `#NAME`, and a name starts right after its `#`.
 - The blanks inside a keyword count, so `TIME  ZONE` with two spaces isn't `TIME ZONE`.
+- When `--set` compares names, it ignores every blank, even inside a unit, and the case of just the
+  letters A to Z. A dash counts, so `#BEAMKV kV` isn't `#BEAMKV -kV`, and `#TITLE -` isn't `#TITLE`.
 - A name has one unit at most, so `#OFFSET eV -x` is the optional keyword OFFSET EV.
 - Only the letters A to Z make up a word, so `µeV` states eV, and `energykeV` states no unit.
 - Mixed units are the reason for a refusal only if the file has no other fault.

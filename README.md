@@ -125,6 +125,12 @@ set a keyword twice, include a line break, or set NPOINTS, NCOLUMNS, DATATYPE, X
 SPECTRUM, ENDOFDATA or a checksum. A setting that isn't ASCII is exit 1 if the header's file isn't
 UTF-8.
 
+A setting is exit 1 too unless the lines with its keyword all have the same name, unit included,
+ignoring case and blanks. So several TITLE lines become one, but `##ALPHA` can't be set over
+`##ALPHA-1` and `##ALPHA-2`, nor TIME over `#TIME` and `#TIME-ZONE`. That goes for a borrowed header
+and for a CSV's own. **A line that's alone with its keyword is still set**, so `--set TIME=10:00`
+replaces the value of `#TIME-ZONE` if there's no `#TIME`.
+
 With either option, a CSV that has no header rows gets a header that describes its points. NPOINTS is
 their number, and DATATYPE and NCOLUMNS are chosen as for any CSV. OFFSET is the first energy and
 XPERCHAN is the second less the first, even for pairs. A missing FORMAT, VERSION or NCOLUMNS is filled
@@ -192,6 +198,8 @@ Proved with `--header` or `--set`, for every UTF-8 CSV and borrowed file, and ev
 - **Header lines come through byte for byte and in order,** and none is added. The exceptions are
   checksums, the keywords that you set, and DATATYPE, OFFSET, XPERCHAN and NCOLUMNS. If the CSV has no
   header rows, NPOINTS may change too, and a missing NPOINTS, FORMAT or VERSION may be added.
+- **A setting never drops a line whose name differs from that of the line it keeps,** apart from case
+  and blanks. Every name in the header is still there in what's written.
 - **The header's energy units aren't mixed** after the settings, counting the column's name.
 - A file can be borrowed from just when `to-csv --required ''` accepts it, and never for a CSV that
   has header rows.

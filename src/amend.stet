@@ -65,6 +65,7 @@ pub fn spectrum_of(
   prove without(rows.header.lines(), open) == without(source, open)
   for setting in settings {
     invariant without(rows.header.lines(), open) == without(source, open)
+    invariant header_text.keeps_names(source, rows.header.lines())
 
     spec before = rows.header.lines()
     rows.header.put(setting.entry, required.following(setting.entry.keyword))

@@ -11,8 +11,15 @@ fn header_with(rows: Str, arguments: Str, list: Str) -> Text {
 }
 
 test "the first line keeps its name, unit and place, and later ones are dropped" {
-  expect header_with("#A:1|#beamkv -kV:2|#B:3|#BEAMKV:4|##BEAMKV:5", "BeamKV=200", "")
+  expect header_with("#A:1|#beamkv -kV:2|#B:3|#BEAMKV-KV :4|##BEAMKV:5", "BeamKV=200", "")
     == "#A:1|#beamkv -kV: 200|#B:3|##BEAMKV:5"
+}
+
+test "a keyword whose lines have different names can't be set, though another can" {
+  rows =
+    "#BEAMKV -kV:2|#B:3|#beamkv-kv:4|{each("#BEAMKV", "#BEAMKV kV", "#BEAMKV -", "#BEAMKV -V")}:5"
+  expect header_with(rows, "BeamKV=200", "").starts_with("can't set #BEAMKV, since")
+  expect header_with(rows, "B=b", "") == rows.replace("#B:3", "#B: b")
 }
 
 test "an added line goes before the first line that follows it in the required list" {

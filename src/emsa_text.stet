@@ -18,13 +18,14 @@ pub spec fn is_acceptable(lines: [[u8]], required: Required) -> Bool {
     and every line in lines[end(lines) + 1..] { may_follow_data(line) }
 }
 
-// The text has this spectrum's optional lines and points. It agrees with any column's name and
-// meets any list that the spectrum does.
+// The text has this spectrum's optional lines, names and points. It agrees with any column's name
+// and meets any list that the spectrum does.
 pub spec fn describes(text: [u8], spectrum: Spectrum) -> Bool {
   lines = lines_in(text)
   has_datatype(header(lines), "Y") == axis.is_evenly_spaced(spectrum.energies())
     and has_points(data(lines), header(lines), spectrum.points)
     and layout.other_lines(header(lines)) == layout.other_lines(spectrum.header.lines())
+    and header_text.keeps_names(spectrum.header.lines(), header(lines))
     and (every column_name: [u8] {
       if unit_text.is_mixed(header(lines), column_name) {
         unit_text.is_mixed(spectrum.header.lines(), column_name)

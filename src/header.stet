@@ -1,7 +1,7 @@
 // A spectrum's keyword lines, each kept as it was written.
 part proofs/header
 
-import ./header_text { changes_only, is_carried, is_one_line, is_word, values }
+import ./header_text { changes_only, is_carried, is_one_line, is_word, keeps_names, values }
 import ./refusal { Refusal }
 
 // The standard puts the colon in column 14.
@@ -204,6 +204,7 @@ pub fn Header.set(edit self, keyword: Str, value: Str) {
   proved require is_plain(keyword), is_carried(keyword), is_word(value)
   claim header_text.sets_only((old self).lines(), @lines(), keyword, value)
   claim changes_only((old self).lines(), @lines(), keyword)
+  claim keeps_names((old self).lines(), @lines())
   claim @entries.size >= (old @entries).size
   claim every at, entry in old @entries { entry.keyword == keyword or @entries[at] == entry }
   claim every at, entry in old @entries { @entries[at].label == entry.label }
@@ -220,6 +221,8 @@ pub fn Header.set(edit self, keyword: Str, value: Str) {
       proof adding_an_entry(old @entries, @entries[@entries.size - 1], value)
     }
   }
+
+  proof labels_keep_names(old self, self)
 }
 
 pub fn Header.replace(edit self, at: Size, take entry: Entry) {
@@ -233,6 +236,7 @@ fn Header.insert(edit self, take entry: Entry, following: [Text]) {
   proved require is_carried(entry.keyword),
     every other in @entries { other.keyword != entry.keyword }
   claim changes_only((old self).lines(), @lines(), (old entry).keyword)
+  claim keeps_names((old self).lines(), @lines())
   claim header_text.sets_only(
     (old self).lines(),
     @lines(),
@@ -248,6 +252,7 @@ fn Header.insert(edit self, take entry: Entry, following: [Text]) {
 // Inserts a line, unless there's one with this keyword.
 pub fn Header.supply(edit self, keyword: Str, value: Str, following: [Text]) {
   proved require is_plain(keyword), is_carried(keyword), is_one_line(value)
+  claim keeps_names((old self).lines(), @lines())
   claim if values((old self).lines(), keyword).size > 0 {
     self == old self
   } else {
@@ -261,20 +266,38 @@ pub fn Header.supply(edit self, keyword: Str, value: Str, following: [Text]) {
 }
 
 // Leaves just one line with this entry's keyword, which has its value. That's the first such line,
-// with its name and unit, or else the entry itself is inserted.
+// with its name and unit, or else the entry itself is inserted. Lines with different names, such as
+// ##ALPHA-1 and ##ALPHA-2, may mean different things, so it refuses to choose between them.
 pub fn Header.put(edit self, entry: Entry, following: [Text]) {
   proved require is_carried(entry.keyword)
+  claim succeeds == header_text.has_one_name((old self).lines(), entry.keyword)
   claim changes_only((old self).lines(), @lines(), entry.keyword)
+  claim keeps_names((old self).lines(), @lines())
 
   match @entries.find_where(other => other.keyword == entry.keyword) {
     some(at) => {
+      proof first_decides_names(self, at)
+      @check_one_name(@entries[at])
       proof label_decides_keyword(@entries[at].bytes(), entry.rest)
       first = Entry { ..@entries[at], rest: entry.rest }
       @entries.retain(other => other.keyword != entry.keyword)
       proof dropping_entries(old @entries, entry.keyword)
+      proof earlier_entries_stay(old @entries, at, entry.keyword)
       proof inserting_an_entry(@entries, at, first)
+      proof merging_entries(old @entries, at, first)
       @entries.insert(at, first)
     }
     none => @insert(entry, following)
+  }
+}
+
+fn Header.check_one_name(self, first: Entry) {
+  claim succeeds == share_name(@entries, first)
+
+  name = first.full_name()
+  for other in @entries {
+    if other.keyword == first.keyword and other.full_name() != name {
+      fail Refusal.several_names(first.keyword, first.label.trim(), other.label.trim())
+    }
   }
 }

@@ -115,8 +115,23 @@ pub spec fn changes_only(before: [[u8]], after: [[u8]], name: [u8]) -> Bool {
 
 // Each line is still there under its name, or has become one with another that has the same name.
 pub spec fn keeps_names(before: [[u8]], after: [[u8]]) -> Bool {
+  opaque
   every line in before {
     any kept in after { is_named_alike(kept, line) }
+  }
+}
+
+pub proof fn names_stay_kept(first: [[u8]], second: [[u8]], third: [[u8]]) {
+  require keeps_names(first, second), keeps_names(second, third)
+  claim keeps_names(first, third)
+}
+
+pub spec fn has_one_name(lines: [[u8]], name: [u8]) -> Bool {
+  opaque
+  every first in lines {
+    every other in lines {
+      if keyword(first) == name and keyword(other) == name { is_named_alike(first, other) }
+    }
   }
 }
 

@@ -3,7 +3,9 @@ part proofs/layout
 
 import ./axis
 import ./header { Header, is_plain }
-import ./header_text { declares_size, is_carried, is_usable, is_word, numeral_for, values, without }
+import ./header_text {
+  declares_size, is_carried, is_usable, is_word, keeps_names, numeral_for, values, without,
+}
 import ./number { Number }
 import ./numeral
 import ./required { Required }
@@ -101,6 +103,8 @@ pub fn fit(take header: Header, points: [Point], required: Required) -> Layout {
       == without(before, fitted_keywords(before))
   }
 
+  claim if succeeds { keeps_names(before, result.header.lines()) }
+
   energies = points.map(point => point.energy)
   is_y_only = axis.spacing(energies) is not :uneven
   offset = energies.first()
@@ -122,6 +126,7 @@ pub fn fit(take header: Header, points: [Point], required: Required) -> Layout {
   spec counted = layout.header
   prove without(counted.lines(), fitted_keywords(before))
     == without(before, fitted_keywords(before))
+  prove keeps_names(before, counted.lines())
   if is_y_only {
     layout.describe_counts(offset, step)
   } else {
@@ -130,6 +135,7 @@ pub fn fit(take header: Header, points: [Point], required: Required) -> Layout {
     layout.set_number("OFFSET", offset, "0")
   }
 
+  proof corrections_keep_names(counted, layout.header)
   proof corrections_keep_other_lines(counted, layout.header)
   proof other_lines_decide(counted.lines(), layout.header.lines(), fitted_keywords(before))
   layout
@@ -143,6 +149,7 @@ fn Layout.supply(edit self, keyword: Str, value: Str, required: Required) {
   claim is_usable(@header.lines())
   claim if values(before, keyword).size > 0 { @header == old @header }
   claim header_text.changes_only(before, @header.lines(), keyword)
+  claim keeps_names(before, @header.lines())
   claim keyword == "VERSION" or values(@header.lines(), "VERSION") == values(before, "VERSION")
 
   proof small_numerals()
@@ -153,6 +160,7 @@ fn Layout.describe_size(edit self, size: Size) {
   proved require is_usable(@header.lines())
   claim is_usable(@header.lines())
   claim header_text.changes_only((old @header).lines(), @header.lines(), "NPOINTS")
+  claim keeps_names((old @header).lines(), @header.lines())
 
   was = @header.need("NPOINTS")
   if number.parse(was)?.to_int() == size { return }

@@ -12,6 +12,7 @@ pub type Refusal =
   | other_unit(place: Text, unit: Text, keyword: Text)
   | no_energy_unit
   | has_header_rows
+  | several_names(keyword: Text, first: Text, other: Text)
   | setting_not_ascii(keyword: Text)
   | setting_not_utf8
   | bad_line(line: Int, fault: LineFault)
@@ -44,6 +45,7 @@ pub fn Refusal.message(self) -> Text {
       "energy units disagree: {place} is in {unit}, but the unit on #{keyword} isn't eV or keV"
     :no_energy_unit => "--unit needs an #XUNITS value that states eV or keV"
     :has_header_rows => "the CSV has header rows of its own, so it can't take --header"
+    :several_names(keyword, first, other) => "can't set #{keyword}, since its lines have different names: {quoted(first)} and {quoted(other)}"
     :setting_not_ascii(keyword) =>
       "the setting of #{keyword} must be ASCII, since the header's file isn't UTF-8"
     :setting_not_utf8 => "a setting isn't UTF-8"

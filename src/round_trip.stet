@@ -59,7 +59,8 @@ spec fn agrees_with_column(written: Spectrum, csv: [u8]) -> Bool {
 }
 
 // What's written with --header or --set is accepted back. It has the CSV's points, and the header's
-// own lines but for those that may be set or corrected. It agrees with the name of the energies.
+// own lines but for those that may be set or corrected. It loses no line's name, and agrees with
+// the name of the energies.
 pub fn amended_sheet_comes_back(
   csv: Str,
   header_file: Str?,
@@ -83,10 +84,12 @@ pub fn amended_sheet_comes_back(
   last = emsa.read(decode(there.bytes).0, required)
   proof data_decides_points(emsa_text.lines_in(file), points, last.points)
 
+  proof header_text.names_stay_kept(source, first.header.lines(), last.header.lines())
   proof layout.other_lines_decide(first.header.lines(), last.header.lines(), open)
   proof_only(
     has_same_points(points, last.points)
       and header_text.without(last.header.lines(), open) == header_text.without(source, open)
+      and header_text.keeps_names(source, last.header.lines())
       and agrees_with_column(last, decode(csv).0),
   )
 }

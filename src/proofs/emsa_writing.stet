@@ -195,6 +195,7 @@ proof fn file_describes(
 
   sections_are_found(header, data, is_y_only)
   layout.corrections_keep_other_lines(spectrum.header, header)
+  layout.corrections_keep_names(spectrum.header, header)
   layout.corrections_keep_units_unmixed(spectrum.header, header)
   prove header_text.has_datatype(header.lines(), "XY") != is_y_only
   prove emsa_text.is_data(data, header.lines())

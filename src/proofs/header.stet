@@ -137,6 +137,7 @@ proof fn inserting_an_entry(entries: [Entry], at: Int, entry: Entry) {
   spec after = (entries[..at] + [entry] + entries[at..]).map(each => each.bytes())
   claim header_text.sets_only(before, after, entry.keyword, entry.rest.trim())
   claim changes_only(before, after, entry.keyword)
+  claim keeps_names(before, after)
 
   values_of_entries(entries, entry.keyword)
   prove before == before[..at] + before[at..]
@@ -159,6 +160,51 @@ proof fn dropping_entries(entries: [Entry], keyword: [u8]) {
     prove entries == entries[..entries.size - 1] + [last]
     prove header_text.keyword(last.bytes()) == last.keyword
   }
+}
+
+proof fn earlier_entries_stay(entries: [Entry], at: Int, keyword: [u8]) {
+  require 0 <= at <= entries.size, every each in entries[..at] { each.keyword != keyword }
+  claim at <= entries.filter(each => each.keyword != keyword).size
+
+  prove entries == entries[..at] + entries[at..]
+}
+
+// Every entry that has this one's keyword has its name too.
+spec fn share_name(entries: [Entry], first: Entry) -> Bool {
+  every other in entries {
+    other.keyword != first.keyword or header_text.is_named_alike(first.bytes(), other.bytes())
+  }
+}
+
+proof fn first_decides_names(header: Header, at: Int) {
+  require 0 <= at < header.entries.size
+
+  spec first = header.entries[at]
+  claim header_text.has_one_name(header.lines(), first.keyword) == share_name(header.entries, first)
+
+  header.lines_have_keywords()
+  prove every other_at, other in header.entries { header.lines()[other_at] == other.bytes() }
+}
+
+proof fn merging_entries(entries: [Entry], at: Int, first: Entry) {
+  spec kept = entries.filter(each => each.keyword != first.keyword)
+
+  require 0 <= at <= kept.size, share_name(entries, first)
+
+  spec after = (kept[..at] + [first] + kept[at..]).map(each => each.bytes())
+  claim keeps_names(entries.map(each => each.bytes()), after)
+
+  prove after.has(first.bytes())
+  prove every each in kept { after.has(each.bytes()) }
+  prove every each in entries { each.keyword == first.keyword or kept.has(each) }
+}
+
+pub proof fn labels_keep_names(before: Header, after: Header) {
+  require after.entries.size >= before.entries.size
+  require every at, entry in before.entries { after.entries[at].label == entry.label }
+  claim keeps_names(before.lines(), after.lines())
+
+  prove every at, line in before.lines() { header_text.is_named_alike(after.lines()[at], line) }
 }
 
 pub proof fn Header.is_all_carried(self) { claim header_text.carried(@lines()) == @lines() }

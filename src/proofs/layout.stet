@@ -65,6 +65,13 @@ pub proof fn corrections_keep_other_lines(before: Header, after: Header) {
   prove other_lines(after.lines()[size..]).size == 0
 }
 
+pub proof fn corrections_keep_names(before: Header, after: Header) {
+  require corrects_only(before, after)
+  claim keeps_names(before.lines(), after.lines())
+
+  header.labels_keep_names(before, after)
+}
+
 proof fn without_other_lines(lines: [[u8]], names: [[u8]]) {
   require names.has("NCOLUMNS"), names.has("DATATYPE"), names.has("XPERCHAN"), names.has("OFFSET")
   claim without(other_lines(lines), names) == without(lines, names)
