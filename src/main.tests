@@ -671,3 +671,17 @@ test "--set doesn't choose between lines with different names" with scenarios {
       == refused(`can't set #TIME, since its lines have different names: "#TIME" and "#TIME-ZONE"`)
   })
 }
+
+fn copper_msa(header: Str) -> Text { file_of(header, "8020.0, 112\n8030.0, 968\n8040.5, 431") }
+
+test "--unit refuses an XUNITS that may be another unit, which converts without it" with scenarios {
+  value = each("µeV", "kilo-eV", "10 eV/channel", "Energy in eV")
+  file = copper_msa("#XUNITS      : {value}\n#DATATYPE    : XY")
+  with_tool(() => {
+    expect run_command("to-csv --required '' --unit {each("eV", "keV")}", input: file) == refused(
+      "--unit needs #XUNITS to have eV or keV alone or in brackets, but it's \"{value}\""
+    )
+    expect run_command("to-csv --required ''", input: file).stdout
+      .ends_with("energy,count\n8020.0,112\n8030.0,968\n8040.5,431\n")
+  })
+}
