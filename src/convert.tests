@@ -398,6 +398,25 @@ fn expect_units_checked(direction: Direction, input: Str, stated: [(Str, Str)]) 
   expect points_in(to_csv(from_csv(sheet))) == points_in(sheet)
 }
 
+test "--unit takes a unit's word just when it's all of the value, or alone in brackets" {
+  before = each("", "µ", "kilo-", "10 ", "(", "Loss (", "[", "(µ", "(k ", "() ", "meV\t[")
+  after = each("", "/ch", "2", ")", "] or keV", "/ch)", " (eV)")
+  blank = each("", " \t")
+  value = "{before}{blank}KEV{blank}{after}"
+  file = "{each("", "#XUNITS: keV\n")}#XUNITS:{value}\n#DATATYPE: XY\n#SPECTRUM:\n#ENDOFDATA:\n"
+  squeezed = value.words().list().join("")
+  is_plain = squeezed == "KEV" or squeezed.contains("(KEV)") or squeezed.contains("[KEV]")
+  for unit in Unit.all {
+    written = run_in_unit(file, unit, Required.nothing()) catch Refusal(refusal) {
+      expect not is_plain and refusal.message().contains("#XUNITS")
+      continue
+    }
+
+    expect is_plain
+    expect written.bytes.contains(if unit is :ev { value.replace("KEV", "eV") } else { value })
+  }
+}
+
 // Text that states no unit by itself, to go before and after the word that does.
 table Frame | before: Str      | after: Str {
   bare      | ""               | ""

@@ -3,7 +3,7 @@ part proofs/energy_unit
 
 import ./header { Entry, Header }
 import ./refusal { Refusal }
-import ./unit_text
+import ./unit_text { first_word_size, is_letter, is_unit_word }
 
 pub table Unit | symbol: Str {
   ev           | "eV"

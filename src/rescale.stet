@@ -35,8 +35,8 @@ spec fn has_energy_unit(name: [u8]) -> Bool {
 
 pub fn in_unit(take original: Spectrum, unit: Unit) -> Spectrum {
   spec lines = (old original).header.lines()
-  claim succeeds == unit_text.has_own_unit(lines)
-  claim if is_own_unit(unit.symbol, lines) { succeeds and result == old original }
+  claim succeeds == unit_text.has_plain_unit(lines)
+  claim if succeeds and is_own_unit(unit.symbol, lines) { result == old original }
   claim if succeeds { is_own_unit(unit.symbol, result.header.lines()) }
   claim if succeeds { has_same_quantities(old original, result) }
   claim if succeeds { keeps_other_lines(lines, result.header.lines()) }

@@ -59,6 +59,43 @@ pub spec fn has_own_unit(lines: [[u8]]) -> Bool {
   is_own_unit("eV", lines) or is_own_unit("keV", lines)
 }
 
+pub spec fn is_letter(byte: u8) -> Bool { 'A' <= byte.upper_ascii() <= 'Z' }
+
+pub spec fn is_unit_word(word: [u8]) -> Bool {
+  word.equals_no_case_ascii("eV") or word.equals_no_case_ascii("keV")
+}
+
+pub spec fn first_word_size(place: [u8]) -> Int {
+  place.find_where(byte => not is_letter(byte)) else place.size
+}
+
+// All that comes before and after the word that states a unit, if there is one.
+pub spec fn around_unit(place: [u8]) -> ([u8], [u8])? {
+  decreases place.size
+
+  end = first_word_size(place)
+  if is_unit_word(place[..end]) { return ("", place[end..]) }
+  if end == place.size { return none }
+  (before, after) = try around_unit(place[end + 1..])
+  (place[..end + 1] + before, after)
+}
+
+// The place states a unit by a word that isn't all of it, nor alone in a pair of brackets.
+pub spec fn is_qualified(place: [u8]) -> Bool {
+  opaque
+  (before, after) = around_unit(place) else return false
+  match (before.trim().last(), after.trim().first()) {
+    (none, none) | (some('('), some(')')) | (some('['), some(']')) => false
+    else => true
+  }
+}
+
+// XUNITS states eV or keV, and no line of it could mean some multiple of that.
+pub spec fn has_plain_unit(lines: [[u8]]) -> Bool {
+  has_own_unit(lines)
+    and every line in lines { keyword(line) != "XUNITS" or not is_qualified(rest(line)) }
+}
+
 // Each numeral is in the unit of its own file, which has these header lines. A keV is 1000 eV.
 pub spec fn same_quantity(
   first: [u8],

@@ -2,16 +2,6 @@ part of energy_unit
 
 spec fn words_of(place: [u8]) -> [[u8]] { place.split_where(byte => not is_letter(byte)) }
 
-spec fn is_letter(byte: u8) -> Bool { 'A' <= byte.upper_ascii() <= 'Z' }
-
-spec fn is_unit_word(word: [u8]) -> Bool {
-  word.equals_no_case_ascii("eV") or word.equals_no_case_ascii("keV")
-}
-
-spec fn first_word_size(place: [u8]) -> Int {
-  place.find_where(byte => not is_letter(byte)) else place.size
-}
-
 // What `restated` returns, worked out a word at a time.
 spec fn with_symbol(place: [u8], symbol: [u8]) -> [u8] {
   decreases place.size
