@@ -4,8 +4,9 @@
 - The ticket for `--unit` doesn't mention a unit on OFFSET or XPERCHAN, as in `#OFFSET -eV`. Left
   alone it would contradict XUNITS and break rule 9, so its word is changed too. That's so even if
   the value isn't a number and stays as it is. Should `#XPERCHAN -eV: about 10` be refused instead?
-- `µeV` states eV, so `--unit eV` leaves such a file alone, and `--unit keV` divides by 1000 and writes
-  `µkeV`. Should `--unit` refuse it?
+- `µeV` and `kilo-eV` state eV, and only XUNITS is refused for that, by `--unit`. So under
+  `#XUNITS: eV`, a step in `#XPERCHAN -µeV` is still read as eV, and `--unit keV` makes it `-µkeV`.
+  Should such a unit on OFFSET or XPERCHAN be refused, as `-meV` is?
 
 ## Rules that must always hold
 1. A round trip never changes, drops or reorders an energy or a count. With `--unit`, every energy is

@@ -62,7 +62,13 @@ The unit may be in any case, and any other is exit 2. The file's own unit is the
 value states, and it's exit 1 if that's neither. A file that's already in the unit comes out just as
 it does without the option.
 
-Otherwise each energy is multiplied or divided by 1000, exactly, and so are OFFSET and XPERCHAN if
+In each XUNITS value that states a unit, the word that states it must be the whole value, or stand
+alone in a pair of round or square brackets. Blanks around the word don't count. Otherwise it's exit 1,
+even if nothing would be rescaled. So `KEV`, `Energy Loss (eV)` and `Energy [eV]` pass, while `µeV`,
+`kilo-eV`, `10 eV/channel` and `Energy in eV` are refused, though they convert without `--unit`. **Text
+outside the brackets isn't read**, so `10 (eV)` passes, and becomes `10 (keV)`.
+
+In a file that's in the other unit, each energy is multiplied or divided by 1000, exactly, and so are OFFSET and XPERCHAN if
 they're numbers. They're written as the shortest plain decimal, so `1.5E+01` eV is `0.015` keV. The
 word that states the unit is changed in XUNITS, as in `Energy Loss (keV)`, and in any unit on OFFSET
 or XPERCHAN, as in `#OFFSET -keV`. Counts and optional keywords aren't rescaled.
@@ -211,8 +217,9 @@ Proved with `--unit`, for every UTF-8 file, both units and every list:
 - **A rescaled CSV that keeps its row of names is never written under a header that states the other
   unit.** That row states the new unit, and whatever options `from-csv` has, the header that it writes
   agrees with the row.
-- A file is accepted just when it would be without the option, and its XUNITS states eV or keV. If
-  it's in the unit already, the output is the same as without the option.
+- A file is accepted just when it would be without the option, and its XUNITS states eV or keV, only
+  ever by a word that's the whole value or alone in brackets. If it's in the unit already, the output
+  is the same as without the option.
 - The CSV is accepted back with the same list. Its header lines keep their keywords and their order,
   and all but XUNITS, OFFSET and XPERCHAN come through byte for byte. That those three keep their
   keywords is checked on every call.
@@ -224,7 +231,8 @@ Proved of the command, whatever its input:
   can still be overwritten** if it comes through a pipe, is opened with `<>`, or is partly read already.
 
 In all of these, a unit is known only by the word `eV` or `keV`. So `µeV` and `kilo-eV` both count as
-eV, and **`--unit eV` leaves their energies as they are**, with no warning.
+eV, and only `--unit` refuses them, and only in XUNITS. **A step in `#XPERCHAN -µeV` is read as eV**,
+with no warning.
 
 These proofs say nothing of a run that stops with a panic or runs out of memory. They judge the code
 by this project's own account of the formats, which hasn't been compared with the EMSA/MAS standard

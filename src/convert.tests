@@ -421,6 +421,8 @@ test "--unit takes a unit's word just when it's all of the value, or alone in br
 table Frame | before: Str      | after: Str {
   bare      | ""               | ""
   loss      | " Energy Loss (" | ") "
+  square    | "meV·[ "         | "\t] but not eV or keV"
+  second    | "(Loss) ("       | ")"
   joined    | "meV_"           | "2"
   repeated  | "level·"         | "/ch but not eV or keV"
 }
@@ -466,6 +468,14 @@ test "--unit agrees with a slow model, and its CSV comes back" (
   encoding: Encoding = if is_latin1 { :latin1 } else { :utf8 }
   input = encode(file + "#ENDOFDATA:\n", encoding)
   nothing = Required.nothing()
+  if frames.0 is :joined | :repeated {
+    for unit in Unit.all {
+      expect run_in_unit(input, unit, nothing) fails :qualified_unit(_)
+    }
+
+    return
+  }
+
   expect run_in_unit(input, own, nothing) == run(:to_csv, input, nothing)
   expect run_in_unit(input, other, nothing) == Converted { bytes: encode(sheet, encoding) }
 

@@ -88,6 +88,17 @@ pub fn restated(place: Str, unit: Unit) -> Text {
 
   proof symbol_is_stated(place, unit.symbol)
   proof colons_stay(place, unit.symbol)
+  (before, after) = around_unit(place) else return place
+  "{before}{unit.symbol}{after}"
+}
+
+// Returns all that comes before and after the word that states a unit, if there is one.
+fn around_unit(place: Str) -> (Str, Str)? {
+  claim match result {
+    some((before, after)) => unit_text.around_unit(place) == (before.bytes, after.bytes)
+    none => unit_text.around_unit(place) is none
+  }
+
   words = place.bytes.split_where(byte => not byte.is_letter())
   var start = 0
   for at, word in words {
@@ -95,19 +106,31 @@ pub fn restated(place: Str, unit: Unit) -> Text {
     invariant if at < words.size {
       start <= place.size
         and words[at..] == words_of(place.bytes[start..])
-        and with_symbol(place, unit.symbol)
-          == place.bytes[..start] + with_symbol(place.bytes[start..], unit.symbol)
+        and has_no_unit_before(place, start)
     } else {
-      with_symbol(place, unit.symbol) == place
+      unit_text.around_unit(place) is none
     }
 
     proof first_word_splits(place.bytes[start..])
     end = start + word.size
-    if Unit.parse(word) is not none { return "{place[..start]}{unit.symbol}{place[end..]}" }
+    if Unit.parse(word) is not none { return (place[..start], place[end..]) }
     start = end + 1
   }
 
-  place
+  none
+}
+
+// Other text can change what the word means, as in "µeV" or "10 eV/channel". So to be relied on,
+// it has to be all of the place, or alone in a pair of brackets.
+pub fn is_qualified(place: Str) -> Bool {
+  claim result == unit_text.is_qualified(place)
+
+  (before, after) = around_unit(place) else return false
+  left = before.trim()
+  right = after.trim()
+  not (left.is_empty() and right.is_empty()
+    or left.ends_with("(") and right.starts_with(")")
+    or left.ends_with("[") and right.starts_with("]"))
 }
 
 // Returns the unit that XUNITS states, on any of its lines.

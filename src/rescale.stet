@@ -43,6 +43,7 @@ pub fn in_unit(take original: Spectrum, unit: Unit) -> Spectrum {
 
   proof unit_text.own_unit_is_stated(lines)
   own = energy_unit.of_energies(original.header) else fail Refusal.no_energy_unit
+  check_xunits(original.header)
   if own == unit { return original }
 
   header = header_in(original.header, unit)
@@ -54,6 +55,18 @@ pub fn in_unit(take original: Spectrum, unit: Unit) -> Spectrum {
   proof header_stays_usable(lines, header.lines())
   proof unit_text.own_unit_is_stated(header.lines())
   Spectrum(header, points)
+}
+
+fn check_xunits(header: Header) {
+  claim succeeds == every line in header.lines() {
+    keyword(line) != "XUNITS" or not unit_text.is_qualified(header_text.rest(line))
+  }
+
+  for entry in header.entries {
+    if entry.keyword == "XUNITS" and energy_unit.is_qualified(entry.rest) {
+      fail Refusal.qualified_unit(entry.value())
+    }
+  }
 }
 
 fn header_in(original: Header, unit: Unit) -> Header {

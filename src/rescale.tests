@@ -28,8 +28,8 @@ test "a unit on OFFSET or XPERCHAN changes with XUNITS" {
 }
 
 test "each XUNITS line that states a unit is changed" {
-  expect lines_in("#XUNITS: Loss|#XUNITS: kev|#XUNITS: keV, not eV", :ev)
-    == "#XUNITS: Loss|#XUNITS: eV|#XUNITS: eV, not eV"
+  expect lines_in("#XUNITS: Loss|#XUNITS: kev|#XUNITS: [keV], not eV", :ev)
+    == "#XUNITS: Loss|#XUNITS: eV|#XUNITS: [eV], not eV"
 }
 
 test "a header that's already in the unit is left alone" {

@@ -2,13 +2,17 @@ part of energy_unit
 
 spec fn words_of(place: [u8]) -> [[u8]] { place.split_where(byte => not is_letter(byte)) }
 
-// What `restated` returns, worked out a word at a time.
+// What `restated` returns.
 spec fn with_symbol(place: [u8], symbol: [u8]) -> [u8] {
-  decreases place.size
+  (before, after) = unit_text.around_unit(place) else return place
+  before + symbol + after
+}
 
-  end = first_word_size(place)
-  if is_unit_word(place[..end]) { return symbol + place[end..] }
-  if end == place.size { place } else { place[..end + 1] + with_symbol(place[end + 1..], symbol) }
+spec fn has_no_unit_before(place: [u8], start: Int) -> Bool {
+  0 <= start <= place.size and match unit_text.around_unit(place[start..]) {
+    some((before, after)) => unit_text.around_unit(place) == (place[..start] + before, after)
+    none => unit_text.around_unit(place) is none
+  }
 }
 
 proof fn first_word_splits(place: [u8]) {
