@@ -685,3 +685,14 @@ test "--unit refuses an XUNITS that may be another unit, which converts without 
       .ends_with("energy,count\n8020.0,112\n8030.0,968\n8040.5,431\n")
   })
 }
+
+test "--unit refuses an offset or a step that it would have to rescale, but can't" with scenarios {
+  (label, keyword, value) =
+    each(("#OFFSET -eV  ", "OFFSET", "8020,0"), ("#XPERCHAN    ", "XPERCHAN", "about 10"))
+  file = copper_msa("#XUNITS      : eV\n#DATATYPE    : XY\n{label}: {value}")
+  with_tool(() => {
+    expect run_command("to-csv --required '' --unit keV", input: file)
+      == refused("#{keyword} must be a number for --unit to rescale it, but is \"{value}\"")
+    expect run_command("to-csv --required '' --unit eV", input: file).exit_code == 0
+  })
+}
