@@ -3,8 +3,9 @@ part proofs/rescale
 
 import ./energy_unit { Unit, restated }
 import ./header { Entry, Header }
-import ./header_text { keyword, values }
+import ./header_text { keyword, rest, values }
 import ./number { Number }
+import ./numeral
 import ./refusal { Refusal }
 import ./spectrum { Point, Spectrum }
 import ./unit_text { is_own_unit, line_states }
@@ -20,6 +21,22 @@ pub spec fn has_same_quantities(before: Spectrum, after: Spectrum) -> Bool {
         after.header.lines(),
       )
   }
+}
+
+// Each OFFSET or XPERCHAN value that has a digit is a number, and is the same quantity afterwards.
+pub spec fn has_same_axis(before: [[u8]], after: [[u8]]) -> Bool {
+  after.size == before.size and every at, line in before {
+    if gives_axis_amount(line) {
+      numeral.is_valid(rest(line).trim())
+        and numeral.is_valid(rest(after[at]).trim())
+        and unit_text.same_quantity(rest(line).trim(), before, rest(after[at]).trim(), after)
+    }
+  }
+}
+
+spec fn gives_axis_amount(line: [u8]) -> Bool {
+  (keyword(line) == "OFFSET" or keyword(line) == "XPERCHAN")
+    and any byte in rest(line) { numeral.is_digit(byte) }
 }
 
 // Every line keeps its keyword and its place, and only these three may change.
@@ -39,6 +56,10 @@ pub fn in_unit(take original: Spectrum, unit: Unit) -> Spectrum {
   claim if succeeds and is_own_unit(unit.symbol, lines) { result == old original }
   claim if succeeds { is_own_unit(unit.symbol, result.header.lines()) }
   claim if succeeds { has_same_quantities(old original, result) }
+  claim if succeeds and not is_own_unit(unit.symbol, lines) {
+    has_same_axis(lines, result.header.lines())
+  }
+
   claim if succeeds { keeps_other_lines(lines, result.header.lines()) }
 
   proof unit_text.own_unit_is_stated(lines)
@@ -59,7 +80,7 @@ pub fn in_unit(take original: Spectrum, unit: Unit) -> Spectrum {
 
 fn check_xunits(header: Header) {
   claim succeeds == every line in header.lines() {
-    keyword(line) != "XUNITS" or not unit_text.is_qualified(header_text.rest(line))
+    keyword(line) != "XUNITS" or not unit_text.is_qualified(rest(line))
   }
 
   for entry in header.entries {
