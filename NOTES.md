@@ -1,9 +1,6 @@
 # Notes
 
 ## Open questions
-- The ticket for `--unit` doesn't mention a unit on OFFSET or XPERCHAN, as in `#OFFSET -eV`. Left
-  alone it would contradict XUNITS and break rule 9, so its word is changed too. That's so even if
-  the value isn't a number and stays as it is. Should `#XPERCHAN -eV: about 10` be refused instead?
 - `µeV` and `kilo-eV` state eV, and only XUNITS is refused for that, by `--unit`. So under
   `#XUNITS: eV`, a step in `#XPERCHAN -µeV` is still read as eV, and `--unit keV` makes it `-µkeV`.
   Should such a unit on OFFSET or XPERCHAN be refused, as `-meV` is?
@@ -29,6 +26,8 @@
     that states the other unit.
 12. `--set` never drops a line whose name differs from that of the line it keeps, apart from case and
     blanks.
+13. `--unit` never changes the unit of an OFFSET or XPERCHAN value that has a digit without rescaling
+    it.
 
 ## Other rules
 - A user-defined `##NAME` isn't `#NAME`, and a name starts right after its `#`.
@@ -42,7 +41,6 @@
 - CHOFFSET is carried along untouched, even when OFFSET is corrected or converted.
 - For `--unit`, any XUNITS line may state the file's unit, and each one that does is changed. A unit
   on OFFSET or XPERCHAN alone isn't enough. A file's other faults are reported first.
-- `--unit` leaves an OFFSET or XPERCHAN value such as `10 eV` or `1e1000` alone, as not a number.
 - Only the required keywords' order among themselves counts. Others may come between them.
 - Without `--header` or `--set`, a CSV with no header is refused for its missing keywords. With
   `--required ''` it's converted, and gets just the keywords that its data can't be read without.

@@ -73,6 +73,11 @@ they're numbers. They're written as the shortest plain decimal, so `1.5E+01` eV 
 word that states the unit is changed in XUNITS, as in `Energy Loss (keV)`, and in any unit on OFFSET
 or XPERCHAN, as in `#OFFSET -keV`. Counts and optional keywords aren't rescaled.
 
+Such a file is refused with exit 1 if its OFFSET or XPERCHAN value has a digit from 0 to 9 but isn't a
+number, whether or not its name has a unit. So `8020,0`, `about 10` and `10 eV` are refused. **A value
+with no such digit stays as it is**, though a unit on its name is changed. That suits `varies` or an
+empty value, but not `ten`.
+
 A rescaled CSV's row of names is `energy (keV),count` or `energy (eV),count`. So if its `#` rows are
 dropped, `from-csv --header` with the original is refused for mixed units, until you add
 `--set XUNITS=keV` or `--set XUNITS=eV`. If the original's OFFSET or XPERCHAN states the old unit too,
@@ -214,12 +219,14 @@ Proved with `--unit`, for every UTF-8 file, both units and every list:
 - **Every energy is exactly the same quantity as in the file,** going by XUNITS before and after. The
   CSV's XUNITS states the unit that you asked for.
 - **Every count keeps its spelling and its place.**
+- **An OFFSET or XPERCHAN value that has a digit never changes its unit without being rescaled.** It's
+  exactly the same quantity too, going by XUNITS.
 - **A rescaled CSV that keeps its row of names is never written under a header that states the other
   unit.** That row states the new unit, and whatever options `from-csv` has, the header that it writes
   agrees with the row.
 - A file is accepted just when it would be without the option, and its XUNITS states eV or keV, only
   ever by a word that's the whole value or alone in brackets. If it's in the unit already, the output
-  is the same as without the option.
+  is the same as without the option. If not, any OFFSET or XPERCHAN with a digit has to be a number.
 - The CSV is accepted back with the same list. Its header lines keep their keywords and their order,
   and all but XUNITS, OFFSET and XPERCHAN come through byte for byte. That those three keep their
   keywords is checked on every call.
@@ -247,9 +254,8 @@ Only tested, on samples, generated and damaged files, and 200,000 points:
   the input and the converted bytes along unchanged.
 - The rest of `--header` and `--set`: which settings are allowed, that a good CSV is accepted, the
   values that are set or filled in, OFFSET and XPERCHAN for pairs, and where added lines go.
-- The rest of `--unit`: the rescaled OFFSET and XPERCHAN, that numbers are as short as can be, and
-  that the text around a unit's word stays. An OFFSET or XPERCHAN that isn't a number isn't rescaled,
-  even though a unit on its name is changed.
+- The rest of `--unit`: that numbers are as short as can be, the exact row of names, and that the text
+  around a unit's word stays, as does an OFFSET or XPERCHAN value with no digit.
 - Which reason is given for a refusal, the reports of corrected values, and the exit codes.
 - The text on the SPECTRUM and ENDOFDATA lines, how many points go on a line, and leaving a header
   value alone when it's already right.

@@ -57,7 +57,7 @@ pub fn run_in_unit(input: [u8], unit: Unit, required: Required) -> Converted {
   spec lines = emsa_text.lines_in(source)
   claim succeeds
     == (emsa_text.is_acceptable(lines, required)
-      and unit_text.has_plain_unit(emsa_text.header(lines)))
+      and rescale.can_be_in(unit, emsa_text.header(lines)))
   claim if succeeds and is_utf8(input) {
     result.bytes == sheet_in_unit(emsa.read(source, required), unit)
   }

@@ -34,6 +34,16 @@ pub spec fn has_same_axis(before: [[u8]], after: [[u8]]) -> Bool {
   }
 }
 
+// Just these headers are accepted.
+pub spec fn can_be_in(unit: Unit, lines: [[u8]]) -> Bool {
+  unit_text.has_plain_unit(lines)
+    and (is_own_unit(unit.symbol, lines) or every line in lines { can_be_rescaled(line) })
+}
+
+spec fn can_be_rescaled(line: [u8]) -> Bool {
+  not gives_axis_amount(line) or numeral.is_valid(rest(line).trim())
+}
+
 spec fn gives_axis_amount(line: [u8]) -> Bool {
   (keyword(line) == "OFFSET" or keyword(line) == "XPERCHAN")
     and any byte in rest(line) { numeral.is_digit(byte) }
@@ -52,7 +62,7 @@ spec fn has_energy_unit(name: [u8]) -> Bool {
 
 pub fn in_unit(take original: Spectrum, unit: Unit) -> Spectrum {
   spec lines = (old original).header.lines()
-  claim succeeds == unit_text.has_plain_unit(lines)
+  claim succeeds == can_be_in(unit, lines)
   claim if succeeds and is_own_unit(unit.symbol, lines) { result == old original }
   claim if succeeds { is_own_unit(unit.symbol, result.header.lines()) }
   claim if succeeds { has_same_quantities(old original, result) }
@@ -91,10 +101,8 @@ fn check_xunits(header: Header) {
 }
 
 fn header_in(original: Header, unit: Unit) -> Header {
-  claim keeps_other_lines(original.lines(), result.lines())
-  claim if unit_text.has_own_unit(original.lines()) { is_own_unit(unit.symbol, result.lines()) }
-  claim not unit_text.is_stated(other_symbol(unit), result.lines(), "")
-  claim adds_no_other_unit(original.lines(), result.lines())
+  claim succeeds == every line in original.lines() { can_be_rescaled(line) }
+  claim if succeeds { is_header_in(result.lines(), original.lines(), unit) }
 
   var header = copy original
   for at, entry in original.entries { header.replace(at, entry_in(entry, unit)) }
@@ -112,7 +120,8 @@ fn energy_in(energy: Number, unit: Unit) -> Number {
 }
 
 fn entry_in(entry: Entry, unit: Unit) -> Entry {
-  claim is_entry_in(result, entry, unit)
+  claim succeeds == can_be_rescaled(entry.bytes())
+  claim if succeeds { is_entry_in(result, entry, unit) }
 
   proof unit_text.states_one_at_most(restated(entry.label, unit))
   proof unit_text.states_one_at_most(restated(entry.rest, unit))
@@ -126,6 +135,20 @@ fn entry_in(entry: Entry, unit: Unit) -> Entry {
 
 // Returns all that follows the colon.
 fn value_in(entry: Entry, unit: Unit) -> Text {
-  energy = number.parse(entry.value()) else return entry.rest
-  " {energy_in(energy, unit).text}"
+  spec has_digit = any byte in entry.rest.bytes { numeral.is_digit(byte) }
+  claim succeeds == (not has_digit or numeral.is_valid(entry.rest.trim()))
+  claim if succeeds and has_digit { is_value_in(result.trim(), entry.rest.trim(), unit) }
+
+  if number.parse(entry.value()) is some(energy) {
+    rescaled = energy_in(energy, unit)
+    proof numeral.is_one_word(rescaled.text)
+    return " {rescaled.text}"
+  }
+
+  // Left as it is, a value such as "8020,0" would be out by a factor of 1000.
+  if entry.rest.bytes.any(byte => byte.is_digit()) {
+    fail Refusal.bad_value(entry.keyword, entry.value(), "a number for --unit to rescale it")
+  }
+
+  entry.rest
 }

@@ -15,8 +15,17 @@ test "OFFSET and XPERCHAN are rescaled, and no other value is" {
     == "#XUNITS:Loss (keV) |#offset: 0.995|#XPERCHAN  : 0.0025|{others}"
 }
 
-test "a value that isn't a number stays as it is" {
-  value = each("", "  varies ", " 10 keV", " 1e1000")
+test "a value with a digit has to be a number, unless nothing is rescaled" {
+  keyword = each("OFFSET", "XPERCHAN")
+  value = each("10 keV", "1e1000", "8020,0", "8.02D+03", "about 9", "0?")
+  lines = "#XUNITS: keV|#{keyword}{each("", " -keV")}: {value}"
+  expect lines_in(lines, :ev)
+    == "#{keyword} must be a number for --unit to rescale it, but is \"{value}\""
+  expect lines_in(lines, :kev) == lines
+}
+
+test "a value with no digit from 0 to 9 stays as it is" {
+  value = each("", "  varies ", " ½", " -.")
   expect lines_in("#XUNITS: keV|#XPERCHAN:{value}", :ev) == "#XUNITS: eV|#XPERCHAN:{value}"
 }
 

@@ -118,6 +118,7 @@ pub fn rescaled_file_comes_back(file: Str, unit: Unit, required: Required) -> Pr
         there.bytes == plain.bytes
       } else {
         unit_text.states(sheet_text.energy_column_name(sheet_text.rows_in(csv)), unit.symbol)
+          and rescale.has_same_axis(first.header.lines(), last.header.lines())
       },
   )
 }

@@ -10,11 +10,30 @@ spec fn adds_no_other_unit(before: [[u8]], after: [[u8]]) -> Bool {
   }
 }
 
+spec fn is_value_in(after: [u8], before: [u8], unit: Unit) -> Bool {
+  numeral.is_valid(before) and numeral.is_valid(after) and match unit {
+    :ev => numeral.is_thousand_times(after, before)
+    :kev => numeral.is_thousand_times(before, after)
+  }
+}
+
+spec fn is_header_in(after: [[u8]], before: [[u8]], unit: Unit) -> Bool {
+  keeps_other_lines(before, after)
+    and (not unit_text.has_own_unit(before) or is_own_unit(unit.symbol, after))
+    and not unit_text.is_stated(other_symbol(unit), after, "")
+    and adds_no_other_unit(before, after)
+    and every at, line in before {
+      if gives_axis_amount(line) { is_value_in(rest(after[at]).trim(), rest(line).trim(), unit) }
+    }
+}
+
 spec fn is_entry_in(after: Entry, before: Entry, unit: Unit) -> Bool {
   after.keyword == before.keyword
     and (after == before or has_energy_unit(before.keyword))
     and not line_states(after.bytes(), other_symbol(unit))
     and (not unit_text.has_other_unit(after.bytes()) or unit_text.has_other_unit(before.bytes()))
+    and (not gives_axis_amount(before.bytes())
+      or is_value_in(after.rest.trim(), before.rest.trim(), unit))
     and if before.keyword == "XUNITS"
         and (unit_text.states(before.rest, "eV") or unit_text.states(before.rest, "keV")) {
           unit_text.states(after.rest, unit.symbol)
@@ -24,10 +43,7 @@ spec fn is_entry_in(after: Entry, before: Entry, unit: Unit) -> Bool {
 proof fn entries_decide_lines(after: Header, before: Header, unit: Unit) {
   require after.entries.size == before.entries.size
   require every at, entry in before.entries { is_entry_in(after.entries[at], entry, unit) }
-  claim keeps_other_lines(before.lines(), after.lines())
-  claim if unit_text.has_own_unit(before.lines()) { is_own_unit(unit.symbol, after.lines()) }
-  claim not unit_text.is_stated(other_symbol(unit), after.lines(), "")
-  claim adds_no_other_unit(before.lines(), after.lines())
+  claim is_header_in(after.lines(), before.lines(), unit)
 
   before.lines_have_keywords()
   after.lines_have_keywords()
