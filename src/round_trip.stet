@@ -47,7 +47,6 @@ pub fn sheet_comes_back(csv: Str, required: Required) -> ProofOnly<Bool> {
 
   back = run(:to_csv, there.bytes, required)
   rewritten = sheet.write(second)
-  prove decode(back.bytes).0 == rewritten
   last = sheet.read(decode(back.bytes).0, required)
   proof rows_decide_points(sheet_text.rows_in(rewritten), second.points, last.points)
   proof_only(is_kept(first, last) and agrees_with_column(second, decode(csv).0))

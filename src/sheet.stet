@@ -54,7 +54,6 @@ pub fn write(spectrum: Spectrum, unit: Unit? = none) -> Text {
 
   text = out.into_text()
   proof name_states_its_unit(unit)
-  proof unit_text.own_unit_is_stated(header.lines())
   proof rows_describe(
     text,
     spectrum,

@@ -21,10 +21,6 @@ pub spec fn has_other_unit(line: [u8]) -> Bool {
     and not states(label(line), "keV")
 }
 
-pub proof fn label_decides_other_unit(first: [u8], second: [u8]) {
-  claim if label(first) == label(second) { has_other_unit(first) == has_other_unit(second) }
-}
-
 pub spec fn is_stated(unit: [u8], lines: [[u8]], column_name: [u8]) -> Bool {
   states(column_name, unit) or any line in lines { line_states(line, unit) }
 }

@@ -198,7 +198,6 @@ proof fn file_describes(
   layout.corrections_keep_names(spectrum.header, header)
   layout.corrections_keep_units_unmixed(spectrum.header, header)
   prove header_text.has_datatype(header.lines(), "XY") != is_y_only
-  prove emsa_text.is_data(data, header.lines())
   prove emsa_text.point_count(data, header.lines()) == spectrum.points.size
   prove every required: Required {
     if required.is_met_by(header_text.keywords(spectrum.header.lines())) {

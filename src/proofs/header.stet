@@ -165,8 +165,6 @@ proof fn dropping_entries(entries: [Entry], keyword: [u8]) {
 proof fn earlier_entries_stay(entries: [Entry], at: Int, keyword: [u8]) {
   require 0 <= at <= entries.size, every each in entries[..at] { each.keyword != keyword }
   claim at <= entries.filter(each => each.keyword != keyword).size
-
-  prove entries == entries[..at] + entries[at..]
 }
 
 // Every entry that has this one's keyword has its name too.
@@ -181,9 +179,6 @@ proof fn first_decides_names(header: Header, at: Int) {
 
   spec first = header.entries[at]
   claim header_text.has_one_name(header.lines(), first.keyword) == share_name(header.entries, first)
-
-  header.lines_have_keywords()
-  prove every other_at, other in header.entries { header.lines()[other_at] == other.bytes() }
 }
 
 proof fn merging_entries(entries: [Entry], at: Int, first: Entry) {
@@ -199,12 +194,10 @@ proof fn merging_entries(entries: [Entry], at: Int, first: Entry) {
   prove every each in entries { each.keyword == first.keyword or kept.has(each) }
 }
 
-pub proof fn labels_keep_names(before: Header, after: Header) {
+proof fn labels_keep_names(before: Header, after: Header) {
   require after.entries.size >= before.entries.size
   require every at, entry in before.entries { after.entries[at].label == entry.label }
   claim keeps_names(before.lines(), after.lines())
-
-  prove every at, line in before.lines() { header_text.is_named_alike(after.lines()[at], line) }
 }
 
 pub proof fn Header.is_all_carried(self) { claim header_text.carried(@lines()) == @lines() }

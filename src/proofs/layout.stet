@@ -68,8 +68,6 @@ pub proof fn corrections_keep_other_lines(before: Header, after: Header) {
 pub proof fn corrections_keep_names(before: Header, after: Header) {
   require corrects_only(before, after)
   claim keeps_names(before.lines(), after.lines())
-
-  header.labels_keep_names(before, after)
 }
 
 proof fn without_other_lines(lines: [[u8]], names: [[u8]]) {
@@ -116,11 +114,7 @@ pub proof fn corrections_keep_units_unmixed(before: Header, after: Header) {
       at < before.entries.size and unit_text.has_other_unit(before.lines()[at])
     }
   } by {
-    if at >= before.entries.size {
-      bare_label_has_no_unit(after.entries[at], "eV")
-    } else {
-      unit_text.label_decides_other_unit(before.lines()[at], after.lines()[at])
-    }
+    if at >= before.entries.size { bare_label_has_no_unit(after.entries[at], "eV") }
   }
 }
 

@@ -126,7 +126,6 @@ proof fn rows_describe(
 
   all_rows_read_back(with_markers(spectrum.header, has_start, has_end), unit, spectrum.points)
   markers_are_not_carried(spectrum.header, has_start, has_end)
-  names_row_reads_back(unit)
   prove every required: Required {
     if required.is_met_by(header_text.keywords(spectrum.header.lines())) {
       sheet_text.is_acceptable(sheet_text.rows_in(text), required)
