@@ -68,10 +68,10 @@ even if nothing would be rescaled. So `KEV`, `Energy Loss (eV)` and `Energy [eV]
 `kilo-eV`, `10 eV/channel` and `Energy in eV` are refused, though they convert without `--unit`. **Text
 outside the brackets isn't read**, so `10 (eV)` passes, and becomes `10 (keV)`.
 
-In a file that's in the other unit, each energy is multiplied or divided by 1000, exactly, and so are OFFSET and XPERCHAN if
-they're numbers. They're written as the shortest plain decimal, so `1.5E+01` eV is `0.015` keV. The
-word that states the unit is changed in XUNITS, as in `Energy Loss (keV)`, and in any unit on OFFSET
-or XPERCHAN, as in `#OFFSET -keV`. Counts and optional keywords aren't rescaled.
+In a file that's in the other unit, each energy is multiplied or divided by 1000, exactly, and so are
+OFFSET and XPERCHAN if they're numbers. They're written as the shortest plain decimal, so `1.5E+01` eV
+is `0.015` keV. The word that states the unit is changed in XUNITS, as in `Energy Loss (keV)`, and in
+any unit on OFFSET or XPERCHAN, as in `#OFFSET -keV`. Counts and optional keywords aren't rescaled.
 
 Such a file is refused with exit 1 if its OFFSET or XPERCHAN value has a digit from 0 to 9 but isn't a
 number, whether or not its name has a unit. So `8020,0`, `about 10` and `10 eV` are refused. **A value
@@ -210,7 +210,7 @@ Proved with `--header` or `--set`, for every UTF-8 CSV and borrowed file, and ev
   checksums, the keywords that you set, and DATATYPE, OFFSET, XPERCHAN and NCOLUMNS. If the CSV has no
   header rows, NPOINTS may change too, and a missing NPOINTS, FORMAT or VERSION may be added.
 - **A setting never drops a line whose name differs from that of the line it keeps,** apart from case
-  and blanks. Every name in the header is still there in what's written.
+  and blanks. Every name in the header but a checksum's is still there in what's written.
 - **The header's energy units aren't mixed** after the settings, counting the column's name.
 - A file can be borrowed from just when `to-csv --required ''` accepts it, and never for a CSV that
   has header rows.
