@@ -696,3 +696,137 @@ test "--unit refuses an offset or a step that it would have to rescale, but can'
     expect run_command("to-csv --required '' --unit eV", input: file).exit_code == 0
   })
 }
+
+const zero_loss_header = """
+  #FORMAT      : EMSA/MAS Spectral Data File
+  #VERSION     : 1.0
+  #TITLE       : Zero loss
+  #DATE        : 07-JAN-2027
+  #TIME        : 09:30
+  #OWNER       : lab
+  #NPOINTS     : 4.
+  #NCOLUMNS    : 3.
+  #XUNITS      : eV
+  #YUNITS      : counts
+  #DATATYPE    : Y
+  #XPERCHAN    : 2.5E-01
+  #OFFSET      : -0.5
+  """
+
+const zero_loss_counts = "12., 9.1E+03, 88000.,\n8950.,"
+
+const zero_loss_msa: Text = file_of(zero_loss_header, zero_loss_counts).replace("\n", "\r\n")
+
+test "an old Mac's file becomes CSV without its checksums" with scenarios {
+  file = "\u{feff}{zero_loss_header}\n##NOTE       : holder \"B\", tilted\n#CHECKSUM    : 1\n"
+    + "#SPECTRUM    : Data follow\n{zero_loss_counts}\n#ENDOFDATA   : \n#CRC32C      : 0F\n"
+  rows = "##NOTE       ,\": holder \"\"B\"\", tilted\"\n#SPECTRUM    ,: Data follow\n"
+    + "energy,count\n-0.50,12.\n-0.25,9.1E+03\n0.00,88000.\n0.25,8950.\n"
+  with_tool(() => {
+    expect run_command("to-csv", input: file.replace("\n", "\r"))
+      == CommandResult { stdout: nickel_csv(zero_loss_header, rows) }
+  })
+}
+
+test "a named file is refused for two neighbors that are swapped" with scenarios {
+  (date, time) = ("#DATE        : 07-JAN-2027\r\n", "#TIME        : 09:30\r\n")
+  with_tool(() => {
+    write_file("late.msa", zero_loss_msa.replace("{date}{time}", "{time}{date}"))
+    expect run_command("to-csv late.msa") == CommandResult {
+      exit_code: 1,
+      stderr: "emsa: late.msa: required keywords are out of order: #DATE must come before #TIME\n",
+    }
+  })
+}
+
+test "--set doesn't put a CSV's own point count right" with scenarios {
+  sheet = "#NPOINTS     ,: 4\nenergy,count\n1,5\n2,6\n3,7\n"
+  with_tool(() => {
+    expect run_command("from-csv --required '' --set TITLE=cropped", input: sheet)
+      == refused("#NPOINTS declares 4 points, but the data has 3")
+  })
+}
+
+test "pairs keep their own header's offset and step, even if they're stale" with scenarios {
+  header =
+    "#NPOINTS     : 3\n#NCOLUMNS    : 4.\n#DATATYPE    : Y\n#XPERCHAN    : 5\n#OFFSET      : 100"
+  sheet = nickel_csv(header, "energy,count\n0.1,5\n0.2,6\n0.30000000000000004,7\n")
+  corrected = header.replace(": 4.", ": 1").replace(": Y", ": XY")
+  with_tool(() => {
+    expect run_command("from-csv --required ''", input: sheet) == CommandResult {
+      stdout: file_of(corrected, "0.1, 5\n0.2, 6\n0.30000000000000004, 7").replace("\n", "\r\n"),
+      stderr: """
+        emsa: standard input: changed #NCOLUMNS from "4." to "1" to suit the data
+        emsa: standard input: changed #DATATYPE from "Y" to "XY" to suit the data
+
+        """,
+    }
+  })
+}
+
+test "the lines that a CSV's own header lacks come after the settings" with scenarios {
+  own = "#YUNITS      : counts\n#COMMENT     : falling"
+  added = "#SIGNALTYPE  : ELS\n#DATATYPE    : Y\n#XPERCHAN    : -0.50\n#OFFSET      : 3e0"
+  sheet = nickel_csv(own, "3e0,5\n2.50,6\n2,7\n")
+  with_tool(() => {
+    expect run_command("from-csv --required '' --set SIGNALTYPE=ELS", input: sheet)
+      == CommandResult { stdout: file_of("{own}\n{added}", "5,\n6,\n7,").replace("\n", "\r\n") }
+  })
+}
+
+test "a header that's borrowed for one point gets a step, and keeps its CHOFFSET" with scenarios {
+  header = "#NPOINTS     : 3.\n#DATATYPE    : XY\n#XPERCHAN    : varies\n#CHOFFSET    : -802"
+  fitted = """
+    #FORMAT      : EMSA/MAS Spectral Data File
+    #VERSION     : 1.0
+    #NPOINTS     : 1
+    #NCOLUMNS    : 1
+    #DATATYPE    : Y
+    #XPERCHAN    : 1
+    #CHOFFSET    : -802
+    #OFFSET      : 8030.0
+    """
+  with_tool(() => {
+    write_file(
+      "pairs.msa",
+      file_of(header, "8020, 112\n8030, 968\n8045, 431").replace("\n", "\r\n"),
+    )
+    expect run_command("from-csv --required '' --header pairs.msa", input: "8030.0,968\n")
+      == CommandResult {
+        stdout: file_of(fitted, "968,").replace("\n", "\r\n"),
+        stderr: """
+          emsa: standard input: changed #NPOINTS from "3." to "1" to suit the data
+          emsa: standard input: changed #DATATYPE from "XY" to "Y" to suit the data
+          emsa: standard input: changed #XPERCHAN from "varies" to "1" to suit the data
+
+          """,
+      }
+  })
+}
+
+test "a rescaled CSV can borrow its old header once XUNITS is set" with scenarios {
+  sheet = "energy (keV),count\n-0.0005,12.\n-0.00025,9.1E+03\n0,88000.\n0.00025,8950.\n"
+  file =
+    zero_loss_msa.replace(": eV", ": keV").replace("2.5E-01", "0.00025").replace("-0.5", "-0.0005")
+  with_tool(() => {
+    write_file("zero.msa", zero_loss_msa)
+    expect run_command("from-csv --header zero.msa --set XUNITS=keV", input: sheet)
+      == CommandResult {
+        stdout: file,
+        stderr: """
+          emsa: standard input: changed #XPERCHAN from "2.5E-01" to "0.00025" to suit the data
+          emsa: standard input: changed #OFFSET from "-0.5" to "-0.0005" to suit the data
+
+          """,
+      }
+  })
+}
+
+test "the input isn't overwritten with --unit either" with scenarios {
+  with_tool(() => {
+    write_file("zero.msa", zero_loss_msa)
+    expect run_command("to-csv zero.msa --unit keV --out ./zero.msa")
+      == CommandResult { exit_code: 2, stderr: "emsa: --out names the input file\n" }
+    expect read_file("zero.msa") == zero_loss_msa
+  })
+}
