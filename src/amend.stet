@@ -68,7 +68,7 @@ pub fn spectrum_of(
     invariant header_text.keeps_names(source, rows.header.lines())
 
     spec before = rows.header.lines()
-    rows.header.put(setting.entry, required.following(setting.entry.keyword))
+    rows.header.merge_and_set_value(setting.entry, required.following(setting.entry.keyword))
     proof header_text.without_more(before, rows.header.lines(), [setting.entry.keyword.bytes], open)
     drop_repeats(edit rows.row_keywords, setting.entry.keyword)
   }

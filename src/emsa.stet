@@ -78,7 +78,7 @@ fn add_header_line(edit header: Header, line: Str, line_number: Int) {
 
   if line.is_blank() { return }
   entry = Entry.parse(line.trim_start()) else fail Refusal.bad_line(line_number, :not_a_header_line)
-  header.add(entry)
+  header.add_as_read(entry)
 }
 
 fn check_trailer(lines: [Str], first_line: Int) {

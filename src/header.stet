@@ -156,8 +156,9 @@ pub fn Header.new() -> Header {
   }
 }
 
-// Leaves out a checksum, which would be wrong for any file that we write.
-pub fn Header.add(edit self, take entry: Entry) {
+// Takes a file's next line. It leaves out a checksum, which would be wrong for any file that we
+// write.
+pub fn Header.add_as_read(edit self, take entry: Entry) {
   spec is_kept = not ["CHECKSUM", "CRC32C", "SPECTRUM", "ENDOFDATA"].has((old entry).keyword)
   claim @entries == if is_kept { old @entries + [old entry] } else { old @entries }
 
@@ -200,7 +201,7 @@ pub fn Header.need(self, keyword: Str) -> Str {
 }
 
 // Replaces a keyword's value and keeps its unit, or else adds the keyword at the end.
-pub fn Header.set(edit self, keyword: Str, value: Str) {
+pub fn Header.set_value(edit self, keyword: Str, value: Str) {
   proved require is_plain(keyword), is_carried(keyword), is_word(value)
   claim header_text.sets_only((old self).lines(), @lines(), keyword, value)
   claim changes_only((old self).lines(), @lines(), keyword)
@@ -225,14 +226,14 @@ pub fn Header.set(edit self, keyword: Str, value: Str) {
   proof labels_keep_names(old self, self)
 }
 
-pub fn Header.replace(edit self, at: Size, take entry: Entry) {
+pub fn Header.replace_at(edit self, at: Size, take entry: Entry) {
   proved require at < @entries.size, entry.keyword == @entries[at].keyword
 
   @entries[at] = entry
 }
 
 // Adds a line just before the first that has one of the following keywords, or else at the end.
-fn Header.insert(edit self, take entry: Entry, following: [Text]) {
+fn Header.insert_in_order(edit self, take entry: Entry, following: [Text]) {
   proved require is_carried(entry.keyword),
     every other in @entries { other.keyword != entry.keyword }
   claim changes_only((old self).lines(), @lines(), (old entry).keyword)
@@ -250,7 +251,7 @@ fn Header.insert(edit self, take entry: Entry, following: [Text]) {
 }
 
 // Inserts a line, unless there's one with this keyword.
-pub fn Header.supply(edit self, keyword: Str, value: Str, following: [Text]) {
+pub fn Header.insert_if_missing(edit self, keyword: Str, value: Str, following: [Text]) {
   proved require is_plain(keyword), is_carried(keyword), is_one_line(value)
   claim keeps_names((old self).lines(), @lines())
   claim if values((old self).lines(), keyword).size > 0 {
@@ -262,13 +263,13 @@ pub fn Header.supply(edit self, keyword: Str, value: Str, following: [Text]) {
 
   proof values_of_entries(@entries, keyword)
   if @entries.any(entry => entry.keyword == keyword) { return }
-  @insert(Entry.standard(keyword, value), following)
+  @insert_in_order(Entry.standard(keyword, value), following)
 }
 
 // Leaves just one line with this entry's keyword, which has its value. That's the first such line,
 // with its name and unit, or else the entry itself is inserted. Lines with different names, such as
 // ##ALPHA-1 and ##ALPHA-2, may mean different things, so it refuses to choose between them.
-pub fn Header.put(edit self, entry: Entry, following: [Text]) {
+pub fn Header.merge_and_set_value(edit self, entry: Entry, following: [Text]) {
   proved require is_carried(entry.keyword)
   claim succeeds == header_text.has_one_name((old self).lines(), entry.keyword)
   claim changes_only((old self).lines(), @lines(), entry.keyword)
@@ -287,7 +288,7 @@ pub fn Header.put(edit self, entry: Entry, following: [Text]) {
       proof merging_entries(old @entries, at, first)
       @entries.insert(at, first)
     }
-    none => @insert(entry, following)
+    none => @insert_in_order(entry, following)
   }
 }
 

@@ -2,7 +2,7 @@
 pub fn of(lines: [Str]) -> Header {
   var header = Header.new()
   for line in lines {
-    header.add(Entry.parse(line) else panic("a test's line is malformed"))
+    header.add_as_read(Entry.parse(line) else panic("a test's line is malformed"))
   }
 
   header

@@ -153,7 +153,7 @@ fn Layout.supply(edit self, keyword: Str, value: Str, required: Required) {
   claim keyword == "VERSION" or values(@header.lines(), "VERSION") == values(before, "VERSION")
 
   proof small_numerals()
-  @header.supply(keyword, value, required.following(keyword))
+  @header.insert_if_missing(keyword, value, required.following(keyword))
 }
 
 fn Layout.describe_size(edit self, size: Size) {
@@ -165,7 +165,7 @@ fn Layout.describe_size(edit self, size: Size) {
   was = @header.need("NPOINTS")
   if number.parse(was)?.to_int() == size { return }
   @changes.push(Change { keyword: "NPOINTS", was, now: "{size}" })
-  @header.set("NPOINTS", "{size}")
+  @header.set_value("NPOINTS", "{size}")
 }
 
 fn Layout.describe_pairs(edit self) {
@@ -231,5 +231,5 @@ fn Layout.set(edit self, keyword: Str, value: Str) {
 
   proof small_numerals()
   if @header.get(keyword) is some(was) { @changes.push(Change { keyword, was, now: value }) }
-  @header.set(keyword, value)
+  @header.set_value(keyword, value)
 }

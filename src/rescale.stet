@@ -105,7 +105,7 @@ fn header_in(original: Header, unit: Unit) -> Header {
   claim if succeeds { is_header_in(result.lines(), original.lines(), unit) }
 
   var header = copy original
-  for at, entry in original.entries { header.replace(at, entry_in(entry, unit)) }
+  for at, entry in original.entries { header.replace_at(at, entry_in(entry, unit)) }
 
   proof entries_decide_lines(header, original, unit)
   header

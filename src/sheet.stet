@@ -153,7 +153,7 @@ pub fn parse(text: Str) -> Sheet {
     if is_in_header and cells[0].starts_with("#") {
       entry = read_entry(cells) else fail Refusal.bad_line(rows.line, :not_a_header_row)
       row_keywords.push(entry.keyword)
-      header.add(entry)
+      header.add_as_read(entry)
       continue
     }
 
