@@ -15,8 +15,8 @@ pub spec fn source_lines(rows: Sheet, borrowed: Header?) -> [[u8]] {
 
 // The keywords whose lines may be corrected, added or set.
 pub spec fn open_keywords(rows: Sheet, borrowed: Header?, settings: [Setting]) -> [[u8]] {
-  corrected: [[u8]] = if rows.row_keywords.size > 0 {
-    ["NCOLUMNS", "DATATYPE", "XPERCHAN", "OFFSET"]
+  corrected = if rows.row_keywords.size > 0 {
+    layout.corrected_keywords()
   } else {
     layout.fitted_keywords(source_lines(rows, borrowed))
   }

@@ -25,9 +25,10 @@ pub type Layout {
   pub readonly changes: List<Change> = [],
 }
 
-spec fn describes_data(keyword: [u8]) -> Bool {
-  keyword == "NCOLUMNS" or keyword == "DATATYPE" or keyword == "XPERCHAN" or keyword == "OFFSET"
-}
+// The keywords whose lines may be corrected or added whenever a spectrum is written.
+pub spec fn corrected_keywords() -> [[u8]] { ["NCOLUMNS", "DATATYPE", "XPERCHAN", "OFFSET"] }
+
+spec fn describes_data(keyword: [u8]) -> Bool { corrected_keywords().has(keyword) }
 
 pub spec fn other_lines(lines: [[u8]]) -> [[u8]] {
   lines.filter(line => not describes_data(header_text.keyword(line)))
@@ -86,8 +87,8 @@ pub fn choose(spectrum: Spectrum) -> Layout {
 
 // The keywords whose lines `fit` may correct or add.
 pub spec fn fitted_keywords(lines: [[u8]]) -> [[u8]] {
-  described: [[u8]] = ["NPOINTS", "NCOLUMNS", "DATATYPE", "XPERCHAN", "OFFSET"]
-  described
+  corrected_keywords()
+    + ["NPOINTS"]
     + (if values(lines, "FORMAT").size == 0 { ["FORMAT"] } else { [] })
     + if values(lines, "VERSION").size == 0 { ["VERSION"] } else { [] }
 }

@@ -71,12 +71,12 @@ pub proof fn corrections_keep_names(before: Header, after: Header) {
 }
 
 proof fn without_other_lines(lines: [[u8]], names: [[u8]]) {
-  require names.has("NCOLUMNS"), names.has("DATATYPE"), names.has("XPERCHAN"), names.has("OFFSET")
+  require every keyword in corrected_keywords() { names.has(keyword) }
   claim without(other_lines(lines), names) == without(lines, names)
 }
 
 pub proof fn other_lines_decide(before: [[u8]], after: [[u8]], names: [[u8]]) {
-  require names.has("NCOLUMNS"), names.has("DATATYPE"), names.has("XPERCHAN"), names.has("OFFSET")
+  require every keyword in corrected_keywords() { names.has(keyword) }
   require other_lines(after) == other_lines(before)
   claim without(after, names) == without(before, names)
 
