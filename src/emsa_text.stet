@@ -4,7 +4,7 @@ import ./header_text { declares_size, has_datatype, is_blank, is_usable, numeral
 import ./layout
 import ./numeral
 import ./required { Required }
-import ./spectrum { Point, Spectrum, are_on_axis }
+import ./spectrum { Point, Spectrum, are_on_axis, energies_of }
 import ./unit_text
 
 pub spec fn is_acceptable(lines: [[u8]], required: Required) -> Bool {
@@ -22,7 +22,7 @@ pub spec fn is_acceptable(lines: [[u8]], required: Required) -> Bool {
 // and meets any list that the spectrum does.
 pub spec fn describes(text: [u8], spectrum: Spectrum) -> Bool {
   lines = lines_in(text)
-  has_datatype(header(lines), "Y") == axis.is_evenly_spaced(spectrum.energies())
+  has_datatype(header(lines), "Y") == axis.is_evenly_spaced(energies_of(spectrum.points))
     and has_points(data(lines), header(lines), spectrum.points)
     and layout.other_lines(header(lines)) == layout.other_lines(spectrum.header.lines())
     and header_text.keeps_names(spectrum.header.lines(), header(lines))

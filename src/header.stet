@@ -200,30 +200,33 @@ pub fn Header.need(self, keyword: Str) -> Str {
   @get(keyword) else fail Refusal.missing_keywords([keyword])
 }
 
-// Replaces a keyword's value and keeps its unit, or else adds the keyword at the end.
-pub fn Header.set_value(edit self, keyword: Str, value: Str) {
+// Replaces a keyword's value and keeps its unit, or else inserts a line.
+pub fn Header.set_value(edit self, keyword: Str, value: Str, following: [Text]) {
   proved require is_plain(keyword), is_carried(keyword), is_word(value)
   claim header_text.sets_only((old self).lines(), @lines(), keyword, value)
   claim changes_only((old self).lines(), @lines(), keyword)
   claim keeps_names((old self).lines(), @lines())
-  claim @entries.size >= (old @entries).size
-  claim every at, entry in old @entries { entry.keyword == keyword or @entries[at] == entry }
-  claim every at, entry in old @entries { @entries[at].label == entry.label }
-  claim every at in (old @entries).size..@entries.size { @entries[at].has_bare_label() }
+
+  // With nothing to go before, a new line goes last, and every other keeps its place.
+  claim if following.size == 0 {
+    @entries.size >= (old @entries).size
+      and (every at, entry in old @entries { entry.keyword == keyword or @entries[at] == entry })
+      and (every at, entry in old @entries { @entries[at].label == entry.label })
+      and every at in (old @entries).size..@entries.size { @entries[at].has_bare_label() }
+  }
 
   match @entries.find_where(entry => entry.keyword == keyword) {
     some(at) => {
       proof label_decides_keyword(@entries[at].bytes(), " " + value.bytes)
       @entries[at].rest = " {value}"
       proof replacing_an_entry(old @entries, at, @entries[at], value)
+      proof labels_keep_names(old self, self)
     }
     none => {
-      @entries.push(Entry.standard(keyword, value))
-      proof adding_an_entry(old @entries, @entries[@entries.size - 1], value)
+      proof word_is_trimmed(value)
+      @insert_in_order(Entry.standard(keyword, value), following)
     }
   }
-
-  proof labels_keep_names(old self, self)
 }
 
 pub fn Header.replace_at(edit self, at: Size, take entry: Entry) {
@@ -244,6 +247,7 @@ fn Header.insert_in_order(edit self, take entry: Entry, following: [Text]) {
     (old entry).keyword,
     (old entry).rest.trim(),
   )
+  claim if following.size == 0 { @entries == old @entries + [old entry] }
 
   at = @entries.find_where(other => following.has(other.keyword)) else @entries.size
   proof inserting_an_entry(@entries, at, entry)

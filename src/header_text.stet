@@ -147,7 +147,12 @@ pub spec fn keywords(lines: [[u8]]) -> [[u8]] {
 // The keyword now has this value, unless it had several, and every other has the values that it
 // had.
 pub spec fn sets_only(before: [[u8]], after: [[u8]], name: [u8], value: [u8]) -> Bool {
-  (values(before, name).size > 1 or values(after, name) == [value]) and every other: Text {
+  (values(before, name).size > 1 or values(after, name) == [value])
+    and keeps_other_values(before, after, name)
+}
+
+pub spec fn keeps_other_values(before: [[u8]], after: [[u8]], name: [u8]) -> Bool {
+  every other: Text {
     other == name or values(after, other) == values(before, other)
   }
 }

@@ -9,7 +9,7 @@ import ./header_text {
 import ./number { Number }
 import ./numeral
 import ./required { Required }
-import ./spectrum { Point, Spectrum, are_on_axis, points_per_line }
+import ./spectrum { Point, Spectrum, are_on_axis, energies_of, points_per_line }
 import ./unit_text
 
 // A header value that had to be replaced, which the user is told about.
@@ -19,10 +19,15 @@ pub fn Change.message(self) -> Text {
   "changed #{@keyword} from \"{@was}\" to \"{@now}\" to suit the data"
 }
 
-pub type Layout {
-  pub readonly is_y_only: Bool,
-  pub readonly header: Header,
-  pub readonly changes: List<Change> = [],
+// How some points are to be written, and what had to change in their header for that.
+pub data Layout { is_y_only: Bool, header: Header, changes: List<Change> }
+
+// The points are counts alone just if they're evenly spaced, and the header says so. Whoever reads
+// counts alone with this header gets back every energy.
+pub spec fn suits(lines: [[u8]], points: [Point], is_y_only: Bool) -> Bool {
+  is_y_only == axis.is_evenly_spaced(energies_of(points))
+    and header_text.has_datatype(lines, if is_y_only { "Y" } else { "XY" })
+    and if is_y_only { are_on_axis(points, lines) }
 }
 
 // The keywords whose lines may be corrected or added whenever a spectrum is written.
@@ -30,9 +35,7 @@ pub spec fn corrected_keywords() -> [[u8]] { ["NCOLUMNS", "DATATYPE", "XPERCHAN"
 
 spec fn describes_data(keyword: [u8]) -> Bool { corrected_keywords().has(keyword) }
 
-pub spec fn other_lines(lines: [[u8]]) -> [[u8]] {
-  lines.filter(line => not describes_data(header_text.keyword(line)))
-}
+pub spec fn other_lines(lines: [[u8]]) -> [[u8]] { without(lines, corrected_keywords()) }
 
 // Every line keeps its place, and only one that describes the data may change, or be added if it's
 // missing. No unit is changed or added.
@@ -52,37 +55,17 @@ pub spec fn corrects_only(before: Header, after: Header) -> Bool {
     }
 }
 
-// The energies decide, whatever the header says, since they may have been edited in the CSV.
+// Makes a spectrum's own header suit its points.
 pub fn choose(spectrum: Spectrum) -> Layout {
-  claim succeeds and result.is_y_only == axis.is_evenly_spaced(spectrum.energies())
+  claim succeeds and suits(result.header.lines(), spectrum.points, result.is_y_only)
   claim succeeds and corrects_only(spectrum.header, result.header)
   claim succeeds
     and is_usable(result.header.lines())
     and declares_size(result.header.lines(), spectrum.points.size)
-  claim succeeds
-    and header_text.has_datatype(result.header.lines(), if result.is_y_only { "Y" } else { "XY" })
 
-  // Whoever reads counts alone with this header gets back every energy.
-  claim if succeeds and result.is_y_only { are_on_axis(spectrum.points, result.header.lines()) }
-
-  energies = spectrum.energies()
-  spacing = axis.spacing(energies)
-  var layout = Layout { is_y_only: spacing is not :uneven, header: spectrum.header }
-  match spacing {
-    :uneven => layout.describe_pairs()
-    :even(step) => layout.describe_counts(energies.first(), step)
-    :any_step => layout.describe_counts(energies.first(), none)
-  }
-
-  prove if layout.is_y_only { are_on_axis(spectrum.points, layout.header.lines()) } by {
-    first_energy_and_step_suffice(
-      spectrum.points,
-      if spacing is :even(step) { step } else { none },
-      layout.header.lines(),
-    )
-  }
-
-  layout
+  var draft = Draft { origin: :own, header: spectrum.header }
+  is_y_only = draft.describe(spectrum.points)
+  Layout { is_y_only, header: draft.header, changes: draft.changes }
 }
 
 // The keywords whose lines `fit` may correct or add.
@@ -93,86 +76,78 @@ pub spec fn fitted_keywords(lines: [[u8]]) -> [[u8]] {
     + if values(lines, "VERSION").size == 0 { ["VERSION"] } else { [] }
 }
 
-// Makes a header describe points that it wasn't written for. Unlike `choose`, this counts them,
-// gives pairs an offset and a step too, and adds each missing line in its place.
+// Every other line is the same, byte for byte and in order, and no name is lost.
+pub spec fn fits_only(before: [[u8]], after: [[u8]]) -> Bool {
+  without(after, fitted_keywords(before)) == without(before, fitted_keywords(before))
+    and keeps_names(before, after)
+}
+
+// Makes a borrowed or empty header suit points that it wasn't written for.
 pub fn fit(take header: Header, points: [Point], required: Required) -> Layout {
   proved require is_usable(header.lines())
 
   spec before = (old header).lines()
-  claim if succeeds {
-    without(result.header.lines(), fitted_keywords(before))
-      == without(before, fitted_keywords(before))
-  }
+  claim if succeeds { fits_only(before, result.header.lines()) }
 
-  claim if succeeds { keeps_names(before, result.header.lines()) }
-
-  energies = points.map(point => point.energy)
-  is_y_only = axis.spacing(energies) is not :uneven
-  offset = energies.first()
-  step = axis.first_gap(energies)
-
-  proof small_numerals()
-  proof if offset is some(first) { numeral.is_one_word(first.text) }
-  proof if step is some(gap) { numeral.is_one_word(gap.text) }
-  var layout = Layout { is_y_only, header }
-  layout.supply("FORMAT", "EMSA/MAS Spectral Data File", required)
-  layout.supply("VERSION", "1.0", required)
-  layout.supply("NPOINTS", "{points.size}", required)
-  layout.supply("NCOLUMNS", "1", required)
-  layout.supply("DATATYPE", if is_y_only { "Y" } else { "XY" }, required)
-  layout.supply("XPERCHAN", step?.text else "1", required)
-  layout.supply("OFFSET", offset?.text else "0", required)
-
-  layout.describe_size(points.size)
-  spec counted = layout.header
-  prove without(counted.lines(), fitted_keywords(before))
-    == without(before, fitted_keywords(before))
-  prove keeps_names(before, counted.lines())
-  if is_y_only {
-    layout.describe_counts(offset, step)
-  } else {
-    layout.describe_pairs()
-    layout.set_number("XPERCHAN", step, "1")
-    layout.set_number("OFFSET", offset, "0")
-  }
-
-  proof corrections_keep_names(counted, layout.header)
-  proof corrections_keep_other_lines(counted, layout.header)
-  proof other_lines_decide(counted.lines(), layout.header.lines(), fitted_keywords(before))
-  layout
+  var draft = Draft { origin: :elsewhere(required), header }
+  draft.complete(points.size)
+  spec completed = draft.header.lines()
+  is_y_only = draft.describe(points)
+  proof corrections_fit(before, completed, draft.header.lines())
+  Layout { is_y_only, header: draft.header, changes: draft.changes }
 }
 
-fn Layout.supply(edit self, keyword: Str, value: Str, required: Required) {
-  proved require is_plain(keyword), is_carried(keyword), header_text.is_one_line(value)
-  proved require is_usable(@header.lines()), keyword != "NCOLUMNS" or value == "1"
+// Whether a header came with its points. If not, the required list says where its new lines go.
+type Origin = own | elsewhere(Required)
 
+// A header that's being made to suit some points.
+type Draft { origin: Origin, header: Header, changes: List<Change> = [] }
+  claim is_usable(@header.lines())
+
+// Counts the points, and fills in the standard lines whose values needn't be made up.
+fn Draft.complete(edit self, size: Size) {
   spec before = (old @header).lines()
-  claim is_usable(@header.lines())
-  claim if values(before, keyword).size > 0 { @header == old @header }
-  claim header_text.changes_only(before, @header.lines(), keyword)
-  claim keeps_names(before, @header.lines())
-  claim keyword == "VERSION" or values(@header.lines(), "VERSION") == values(before, "VERSION")
+  claim @origin == old @origin
+  claim if succeeds { fits_only(before, @header.lines()) }
 
-  proof small_numerals()
-  @header.insert_if_missing(keyword, value, required.following(keyword))
+  @fill_in("FORMAT", "EMSA/MAS Spectral Data File")
+  spec with_format = @header.lines()
+  @fill_in("VERSION", "1.0")
+  proof header_text.names_stay_kept(before, with_format, @header.lines())
+  spec with_version = @header.lines()
+  if @number_for("NPOINTS")?.to_int() != size { @set("NPOINTS", "{size}") }
+  proof header_text.names_stay_kept(before, with_version, @header.lines())
+  spec counted = @header.lines()
+  @fill_in("NCOLUMNS", "1")
+  proof header_text.names_stay_kept(before, counted, @header.lines())
 }
 
-fn Layout.describe_size(edit self, size: Size) {
-  proved require is_usable(@header.lines())
-  claim is_usable(@header.lines())
-  claim header_text.changes_only((old @header).lines(), @header.lines(), "NPOINTS")
-  claim keeps_names((old @header).lines(), @header.lines())
+// Returns whether the points are written as counts alone. The energies decide, whatever the header
+// says, since they may have been edited in the CSV.
+fn Draft.describe(edit self, points: [Point]) -> Bool {
+  claim succeeds and suits(@header.lines(), points, result)
+  claim is_correction_of(self, old self)
 
-  was = @header.need("NPOINTS")
-  if number.parse(was)?.to_int() == size { return }
-  @changes.push(Change { keyword: "NPOINTS", was, now: "{size}" })
-  @header.set_value("NPOINTS", "{size}")
+  energies = energies_of(points)
+  spacing = axis.spacing(energies)
+  if spacing is :uneven {
+    @describe_pairs()
+
+    // Pairs can be read without these, so their own are left alone. Any others are for other data.
+    if @origin is :elsewhere(_) { @describe_axis(energies.first(), axis.first_gap(energies)) }
+    return false
+  }
+
+  step: Number? = if spacing is :even(gap) { gap } else { none }
+  if not @has_datatype("Y") { @set("DATATYPE", "Y") }
+  @describe_axis(energies.first(), step)
+  proof first_energy_and_step_suffice(points, step, @header.lines())
+  true
 }
 
-fn Layout.describe_pairs(edit self) {
-  proved require is_usable(@header.lines())
+fn Draft.describe_pairs(edit self) {
   claim never fails
-  claim is_correction_of(@header, old @header) and @is_y_only == old @is_y_only
+  claim is_correction_of(self, old self)
   claim header_text.has_datatype(@header.lines(), "XY")
 
   if @has_datatype("XY") { return }
@@ -183,38 +158,35 @@ fn Layout.describe_pairs(edit self) {
 }
 
 // The step or the offset is none if there are too few points for it to matter.
-fn Layout.describe_counts(edit self, offset: Number?, step: Number?) {
-  proved require is_usable(@header.lines())
+fn Draft.describe_axis(edit self, offset: Number?, step: Number?) {
   claim never fails
-  claim is_correction_of(@header, old @header) and @is_y_only == old @is_y_only
-  claim header_text.has_datatype(@header.lines(), "Y")
+  claim is_correction_of(self, old self)
+  claim values(@header.lines(), "DATATYPE") == values((old @header).lines(), "DATATYPE")
   claim gives(@header.lines(), "XPERCHAN", step) and gives(@header.lines(), "OFFSET", offset)
 
-  if not @has_datatype("Y") { @set("DATATYPE", "Y") }
+  proof small_numerals()
   @set_number("XPERCHAN", step, "1")
   @set_number("OFFSET", offset, "0")
 }
 
-fn Layout.has_datatype(self, name: Str) -> Bool {
-  claim if is_usable(@header.lines()) {
-    succeeds and result == header_text.has_datatype(@header.lines(), name)
-  }
+fn Draft.has_datatype(self, name: Str) -> Bool {
+  claim succeeds and result == header_text.has_datatype(@header.lines(), name)
 
   @header.get("DATATYPE") is some(value) and value.equals_no_case_ascii(name)
 }
 
-// Leaves the line alone if its value is already right, however that's spelled.
-fn Layout.set_number(edit self, keyword: Str, wanted: Number?, placeholder: Str) {
-  proved require keyword == "XPERCHAN" or keyword == "OFFSET", numeral.is_valid(placeholder)
-  proved require is_usable(@header.lines())
-  claim never fails
-  claim is_correction_of(@header, old @header) and @is_y_only == old @is_y_only
-  claim gives(@header.lines(), keyword, wanted)
-  claim every other: Text {
-    other == keyword or values(@header.lines(), other) == values((old @header).lines(), other)
-  }
+// Returns none if the line is missing, or its value isn't a number.
+fn Draft.number_for(self, keyword: Str) -> Number? { number.parse(try @header.get(keyword)) }
 
-  current = if @header.get(keyword) is some(value) { number.parse(value) } else { none }
+// Leaves the line alone if its value is already right, however that's spelled.
+fn Draft.set_number(edit self, keyword: Str, wanted: Number?, placeholder: Str) {
+  proved require keyword == "XPERCHAN" or keyword == "OFFSET", numeral.is_valid(placeholder)
+  claim never fails
+  claim is_correction_of(self, old self)
+  claim gives(@header.lines(), keyword, wanted)
+  claim header_text.keeps_other_values((old @header).lines(), @header.lines(), keyword)
+
+  current = @number_for(keyword)
   if wanted is some(right) {
     proof numeral.is_one_word(right.text)
     if not (current is some(found) and found.has_value_of(right)) { @set(keyword, right.text) }
@@ -223,14 +195,42 @@ fn Layout.set_number(edit self, keyword: Str, wanted: Number?, placeholder: Str)
   }
 }
 
-fn Layout.set(edit self, keyword: Str, value: Str) {
-  proved require describes_data(keyword), is_word(value), is_usable(@header.lines())
+// Reports a value that it replaces, but not a line that it adds.
+fn Draft.set(edit self, keyword: Str, value: Str) {
+  proved require describes_data(keyword) or keyword == "NPOINTS", is_word(value)
   proved require keyword != "NCOLUMNS" or value == "1"
+
+  spec before = (old @header).lines()
   claim never fails
-  claim is_correction_of(@header, old @header) and @is_y_only == old @is_y_only
-  claim header_text.sets_only((old @header).lines(), @header.lines(), keyword, value)
+  claim if describes_data(keyword) { is_correction_of(self, old self) }
+  claim header_text.sets_only(before, @header.lines(), keyword, value)
+  claim header_text.changes_only(before, @header.lines(), keyword)
+  claim keeps_names(before, @header.lines())
 
   proof small_numerals()
   if @header.get(keyword) is some(was) { @changes.push(Change { keyword, was, now: value }) }
-  @header.set_value(keyword, value)
+  @header.set_value(keyword, value, @following(keyword))
+}
+
+// Adds a line if it's missing.
+fn Draft.fill_in(edit self, keyword: Str, value: Str) {
+  proved require is_plain(keyword), is_carried(keyword), header_text.is_one_line(value)
+  proved require keyword != "NCOLUMNS" or value == "1"
+
+  spec before = (old @header).lines()
+  claim if values(before, keyword).size > 0 { @header == old @header }
+  claim header_text.changes_only(before, @header.lines(), keyword)
+  claim header_text.keeps_other_values(before, @header.lines(), keyword)
+  claim keeps_names(before, @header.lines())
+
+  proof small_numerals()
+  @header.insert_if_missing(keyword, value, @following(keyword))
+}
+
+// Returns the keywords that a new line has to come before. In the points' own header it goes last.
+fn Draft.following(self, keyword: Str) -> List<Text> {
+  match @origin {
+    :own => []
+    :elsewhere(required) => required.following(keyword)
+  }
 }

@@ -84,7 +84,12 @@ pub fn amended_sheet_comes_back(
   proof data_decides_points(emsa_text.lines_in(file), points, last.points)
 
   proof header_text.names_stay_kept(source, first.header.lines(), last.header.lines())
-  proof layout.other_lines_decide(first.header.lines(), last.header.lines(), open)
+  proof header_text.without_more(
+    first.header.lines(),
+    last.header.lines(),
+    layout.corrected_keywords(),
+    open,
+  )
   proof_only(
     has_same_points(points, last.points)
       and header_text.without(last.header.lines(), open) == header_text.without(source, open)

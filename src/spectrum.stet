@@ -45,10 +45,10 @@ pub fn Spectrum.new(
   Spectrum { header, points }
 }
 
-pub fn Spectrum.energies(self) -> List<Number> {
-  claim result.size == @points.size and every at, point in @points { result[at] == point.energy }
+pub fn energies_of(points: [Point]) -> List<Number> {
+  claim result.size == points.size and every at, point in points { result[at] == point.energy }
 
-  @points.map(point => point.energy)
+  points.map(point => point.energy)
 }
 
 pub fn points_per_line(header: Header) -> Int {

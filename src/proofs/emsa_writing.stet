@@ -186,11 +186,9 @@ proof fn file_describes(
 ) {
   require text == with_endings(file_of(header, data)), is_data_for(data, spectrum.points, is_y_only)
   require layout.corrects_only(spectrum.header, header),
-    is_y_only == axis.is_evenly_spaced(spectrum.energies())
+    layout.suits(header.lines(), spectrum.points, is_y_only)
   require header_text.is_usable(header.lines()),
     header_text.declares_size(header.lines(), spectrum.points.size)
-  require header_text.has_datatype(header.lines(), if is_y_only { "Y" } else { "XY" })
-  require if is_y_only { are_on_axis(spectrum.points, header.lines()) }
   claim emsa_text.describes(text, spectrum) and text.starts_with("#")
 
   sections_are_found(header, data, is_y_only)

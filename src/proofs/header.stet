@@ -59,12 +59,6 @@ proof fn word_is_trimmed(word: [u8]) {
   claim (" " + word).trim() == word
 }
 
-proof fn adding_a_line(lines: [[u8]], line: [u8], name: [u8]) {
-  claim values(lines + [line], name)
-    == values(lines, name)
-      + if header_text.keyword(line) == name { [header_text.rest(line).trim()] } else { [] }
-}
-
 proof fn replacing_a_line(lines: [[u8]], at: Int, line: [u8], name: [u8]) {
   require 0 <= at < lines.size, header_text.keyword(line) == header_text.keyword(lines[at])
 
@@ -95,26 +89,6 @@ proof fn replacing_an_entry(entries: [Entry], at: Int, entry: Entry, value: [u8]
     other == entry.keyword or values(after, other) == values(before, other)
   } by {
     replacing_a_line(before, at, entry.bytes(), other)
-  }
-}
-
-proof fn adding_an_entry(entries: [Entry], entry: Entry, value: [u8]) {
-  require every each in entries { each.keyword != entry.keyword }
-  require is_word(value), entry.rest == " " + value
-
-  spec before = entries.map(each => each.bytes())
-  spec after = (entries + [entry]).map(each => each.bytes())
-  claim header_text.sets_only(before, after, entry.keyword, value)
-  claim changes_only(before, after, entry.keyword)
-
-  word_is_trimmed(value)
-  values_of_entries(entries, entry.keyword)
-  prove after == before + [entry.bytes()]
-  prove header_text.keyword(entry.bytes()) == entry.keyword
-  prove every other: Text {
-    other == entry.keyword or values(after, other) == values(before, other)
-  } by {
-    adding_a_line(before, entry.bytes(), other)
   }
 }
 

@@ -1,10 +1,15 @@
 part of layout
 
 // What each step of choosing a layout preserves.
-spec fn is_correction_of(after: Header, before: Header) -> Bool {
-  corrects_only(before, after)
-    and is_usable(after.lines())
-    and values(after.lines(), "NPOINTS") == values(before.lines(), "NPOINTS")
+spec fn is_correction_of(after: Draft, before: Draft) -> Bool {
+  after.origin == before.origin
+    and values(after.header.lines(), "NPOINTS") == values(before.header.lines(), "NPOINTS")
+    and if before.origin is :own {
+      corrects_only(before.header, after.header)
+    } else {
+      other_lines(after.header.lines()) == other_lines(before.header.lines())
+        and keeps_names(before.header.lines(), after.header.lines())
+    }
 }
 
 // The keyword's value is a numeral, and has the wanted value if there is one.
@@ -70,19 +75,13 @@ pub proof fn corrections_keep_names(before: Header, after: Header) {
   claim keeps_names(before.lines(), after.lines())
 }
 
-proof fn without_other_lines(lines: [[u8]], names: [[u8]]) {
-  require every keyword in corrected_keywords() { names.has(keyword) }
-  claim without(other_lines(lines), names) == without(lines, names)
-}
+proof fn corrections_fit(first: [[u8]], second: [[u8]], third: [[u8]]) {
+  require fits_only(first, second)
+  require other_lines(third) == other_lines(second), keeps_names(second, third)
+  claim fits_only(first, third)
 
-pub proof fn other_lines_decide(before: [[u8]], after: [[u8]], names: [[u8]]) {
-  require every keyword in corrected_keywords() { names.has(keyword) }
-  require other_lines(after) == other_lines(before)
-  claim without(after, names) == without(before, names)
-
-  // Each side can be worked out from its other lines alone.
-  without_other_lines(before, names)
-  without_other_lines(after, names)
+  header_text.without_more(second, third, corrected_keywords(), fitted_keywords(first))
+  header_text.names_stay_kept(first, second, third)
 }
 
 // A keyword is only added if it was missing, and then it can't have been required.
