@@ -38,15 +38,17 @@ pub fn run(direction: Direction, input: [u8], required: Required) -> Converted {
   }
 
   claim if succeeds and direction is :from_csv and is_utf8(input) {
-    result.bytes == emsa.write(sheet.read(source, required)).0
+    result.bytes
+      == emsa.write(sheet.read(source, required), layout.choose(sheet.read(source, required)))
   }
 
   (text, encoding) = decode(input)
   match direction {
     :to_csv => Converted { bytes: encode(sheet.write(emsa.read(text, required)), encoding) }
     :from_csv => {
-      (written, changes) = emsa.write(sheet.read(text, required))
-      Converted { bytes: encode(written, encoding), changes }
+      read = sheet.read(text, required)
+      chosen = layout.choose(read)
+      Converted { bytes: encode(emsa.write(read, chosen), encoding), changes: chosen.changes }
     }
   }
 }
@@ -95,10 +97,8 @@ pub fn run_amended(
   spec source = decode(input).0
   claim if borrowed is not none and sheet_text.header_size(sheet_text.rows_in(source)) > 0 { fails }
   claim if succeeds and is_utf8(input) and (borrowed?.encoding else :utf8) is :utf8 {
-    result.bytes
-      == emsa.write(
-        amend.spectrum_of(sheet.parse(source), borrowed?.header, settings, required).0
-      ).0
+    (amended, chosen) = amend.spectrum_of(sheet.parse(source), borrowed?.header, settings, required)
+    result.bytes == emsa.write(amended, chosen)
   }
 
   (text, input_encoding) = decode(input)
@@ -113,9 +113,8 @@ pub fn run_amended(
 
   if not settings.all(given => given.is_utf8()) { fail Refusal.setting_not_utf8 }
 
-  (amended, corrections) = amend.spectrum_of(rows, borrowed?.header, settings, required)
-  (written, changes) = emsa.write(amended)
-  Converted { bytes: encode(written, encoding), changes: corrections + changes }
+  (amended, chosen) = amend.spectrum_of(rows, borrowed?.header, settings, required)
+  Converted { bytes: encode(emsa.write(amended, chosen), encoding), changes: chosen.changes }
 }
 
 spec fn has_mixed_units(direction: Direction, source: [u8]) -> Bool {

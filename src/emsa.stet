@@ -5,7 +5,7 @@ import ./axis
 import ./emsa_text { count_texts, has_points, is_data_line, paired_texts, words, words_in }
 import ./header { Entry, Header, is_checksum }
 import ./header_text
-import ./layout { Change }
+import ./layout { Layout }
 import ./number { Number }
 import ./numeral
 import ./refusal { Refusal }
@@ -198,12 +198,11 @@ fn add_numbers(edit numbers: List<Number>, field: Str, line_number: Int) {
   }
 }
 
-// Returns the file, and the header values that had to change.
-pub fn write(spectrum: Spectrum) -> (Text, List<Change>) {
-  claim succeeds and emsa_text.describes(result.0, spectrum)
-  claim succeeds and result.0.starts_with("#")
+pub fn write(spectrum: Spectrum, chosen: Layout) -> Text {
+  proved require chosen.is_for(spectrum)
+  claim succeeds and emsa_text.describes(result, spectrum)
+  claim succeeds and result.starts_with("#")
 
-  chosen = layout.choose(spectrum)
   var out = ""
   for at, entry in chosen.header.entries {
     invariant out == with_endings(chosen.header.lines()[..at])
@@ -228,7 +227,7 @@ pub fn write(spectrum: Spectrum) -> (Text, List<Change>) {
 
   out.add("{chosen.header.data_end.line()}\r\n")
   proof file_describes(out, spectrum, chosen.header, data, chosen.is_y_only)
-  (out, chosen.changes)
+  out
 }
 
 fn data_line(points: [Point], is_y_only: Bool) -> Text {

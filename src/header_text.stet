@@ -193,3 +193,16 @@ pub proof fn without_more(before: [[u8]], after: [[u8]], few: [[u8]], many: [[u8
   without_twice(before, few, many)
   without_twice(after, few, many)
 }
+
+proof fn values_without(lines: [[u8]], names: [[u8]], other: [u8]) {
+  require not names.has(other)
+  claim values(without(lines, names), other) == values(lines, other)
+}
+
+pub proof fn other_values_stay(before: [[u8]], after: [[u8]], names: [[u8]], other: [u8]) {
+  require without(after, names) == without(before, names), not names.has(other)
+  claim values(after, other) == values(before, other)
+
+  values_without(before, names, other)
+  values_without(after, names, other)
+}

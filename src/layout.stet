@@ -22,6 +22,13 @@ pub fn Change.message(self) -> Text {
 // How some points are to be written, and what had to change in their header for that.
 pub data Layout { is_y_only: Bool, header: Header, changes: List<Change> }
 
+pub spec fn Layout.is_for(self, spectrum: Spectrum) -> Bool {
+  suits(@header.lines(), spectrum.points, @is_y_only)
+    and corrects_only(spectrum.header, @header)
+    and is_usable(@header.lines())
+    and declares_size(@header.lines(), spectrum.points.size)
+}
+
 // The points are counts alone just if they're evenly spaced, and the header says so. Whoever reads
 // counts alone with this header gets back every energy.
 pub spec fn suits(lines: [[u8]], points: [Point], is_y_only: Bool) -> Bool {
@@ -57,11 +64,7 @@ pub spec fn corrects_only(before: Header, after: Header) -> Bool {
 
 // Makes a spectrum's own header suit its points.
 pub fn choose(spectrum: Spectrum) -> Layout {
-  claim succeeds and suits(result.header.lines(), spectrum.points, result.is_y_only)
-  claim succeeds and corrects_only(spectrum.header, result.header)
-  claim succeeds
-    and is_usable(result.header.lines())
-    and declares_size(result.header.lines(), spectrum.points.size)
+  claim succeeds and result.is_for(spectrum)
 
   var draft = Draft { origin: :own, header: spectrum.header }
   is_y_only = draft.describe(spectrum.points)
@@ -87,6 +90,7 @@ pub fn fit(take header: Header, points: [Point], required: Required) -> Layout {
   proved require is_usable(header.lines())
 
   spec before = (old header).lines()
+  claim if succeeds { suits(result.header.lines(), points, result.is_y_only) }
   claim if succeeds { fits_only(before, result.header.lines()) }
 
   var draft = Draft { origin: :elsewhere(required), header }

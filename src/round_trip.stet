@@ -27,7 +27,7 @@ pub fn file_comes_back(file: Str, required: Required) -> ProofOnly<Bool> {
   proof rows_decide_points(sheet_text.rows_in(csv), first.points, second.points)
 
   back = run(:from_csv, there.bytes, required)
-  rewritten = emsa.write(second).0
+  rewritten = emsa.write(second, layout.choose(second))
   prove decode(back.bytes).0 == rewritten
   last = emsa.read(decode(back.bytes).0, required)
   proof data_decides_points(emsa_text.lines_in(rewritten), second.points, last.points)
@@ -40,7 +40,7 @@ pub fn sheet_comes_back(csv: Str, required: Required) -> ProofOnly<Bool> {
 
   there = run(:from_csv, csv, required) catch _ { return proof_only(true) }
   first = sheet.read(decode(csv).0, required)
-  file = emsa.write(first).0
+  file = emsa.write(first, layout.choose(first))
   prove decode(there.bytes).0 == file
   second = emsa.read(file, required)
   proof data_decides_points(emsa_text.lines_in(file), first.points, second.points)
@@ -74,8 +74,8 @@ pub fn amended_sheet_comes_back(
   spec source = amend.source_lines(rows, borrowed?.header)
   spec open = amend.open_keywords(rows, borrowed?.header, settings)
   spec points = rows.points
-  first = amend.spectrum_of(rows, borrowed?.header, settings, required).0
-  file = emsa.write(first).0
+  (first, chosen) = amend.spectrum_of(rows, borrowed?.header, settings, required)
+  file = emsa.write(first, chosen)
   prove decode(there.bytes).0 == file
   prove required.is_met_by(header_text.keywords(first.header.lines()))
   prove emsa_text.is_acceptable(emsa_text.lines_in(file), required)

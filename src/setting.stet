@@ -2,11 +2,12 @@
 import system
 import ./header { Entry, is_checksum, is_marker }
 import ./header_text { is_carried }
+import ./layout
 import ./required { parse_keyword }
 
 // It's kept as the line that's added if the header doesn't have the keyword.
 pub type Setting { pub readonly entry: Entry }
-  claim is_carried(@entry.keyword)
+  claim is_carried(@entry.keyword) and not layout.corrected_keywords().has(@entry.keyword)
 
 pub table SettingFault | message: LogLine {
   no_equals_sign       | "--set takes KEYWORD=VALUE"

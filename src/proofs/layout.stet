@@ -84,6 +84,21 @@ proof fn corrections_fit(first: [[u8]], second: [[u8]], third: [[u8]]) {
   header_text.names_stay_kept(first, second, third)
 }
 
+pub proof fn other_keywords_keep_suiting(
+  before: [[u8]],
+  after: Spectrum,
+  is_y_only: Bool,
+  names: [[u8]],
+) {
+  require suits(before, after.points, is_y_only), every name in names { not describes_data(name) }
+  require without(after.header.lines(), names) == without(before, names)
+  claim suits(after.header.lines(), after.points, is_y_only)
+
+  header_text.other_values_stay(before, after.header.lines(), names, "DATATYPE")
+  header_text.other_values_stay(before, after.header.lines(), names, "XPERCHAN")
+  header_text.other_values_stay(before, after.header.lines(), names, "OFFSET")
+}
+
 // A keyword is only added if it was missing, and then it can't have been required.
 pub proof fn corrections_keep_order(before: Header, after: Header, required: Required) {
   require corrects_only(before, after), required.is_met_by(header_text.keywords(before.lines()))
