@@ -470,7 +470,7 @@ test "--unit agrees with a slow model, and its CSV comes back" (
   nothing = Required.nothing()
   if frames.0 is :joined | :repeated {
     for unit in Unit.all {
-      expect run_in_unit(input, unit, nothing) fails :qualified_unit(_)
+      expect run_in_unit(input, unit, nothing) fails :ambiguous_unit(_)
     }
 
     return

@@ -11,16 +11,15 @@ pub table Unit | symbol: Str {
 }
 
 pub fn Unit.parse(word: [u8]) -> Unit? {
-  if word.equals_no_case_ascii("eV") { return :ev }
-  if word.equals_no_case_ascii("keV") { :kev } else { none }
+  Unit.all.first_where(unit => word.equals_no_case_ascii(unit.symbol))
 }
 
 // The column's name is empty unless the file is a CSV that has one.
 pub fn check(header: Header, column_name: Str) {
   claim fails == unit_text.is_mixed(header.lines(), column_name)
 
-  in_ev = place_stating("eV", header, column_name)
-  in_kev = place_stating("keV", header, column_name)
+  in_ev = place_stating(:ev, header, column_name)
+  in_kev = place_stating(:kev, header, column_name)
   (place, unit) = match (in_ev, in_kev) {
     (some(first), some(second)) => fail Refusal.mixed_units(first, second)
     (some(first), none) => (first, Unit.ev)
@@ -39,41 +38,48 @@ fn has_other_unit(entry: Entry) -> Bool {
 
   if entry.keyword is not "OFFSET" | "XPERCHAN" { return false }
   name = entry.full_name()
-  name != "#{entry.keyword}" and name != "#{entry.keyword}-" and not states_a_unit(entry.label)
+  name != "#{entry.keyword}" and name != "#{entry.keyword}-" and stated_by(entry) is none
 }
 
 // Names the first place that states the unit, for the user.
-fn place_stating(unit: Str, header: Header, column_name: Str) -> Text? {
-  claim (result is not none) == unit_text.is_stated(unit, header.lines(), column_name)
+fn place_stating(unit: Unit, header: Header, column_name: Str) -> Text? {
+  claim (result is not none) == unit_text.is_stated(unit.symbol, header.lines(), column_name)
 
-  if header.entries.first_where(entry => entry_states(entry, unit)) is some(entry) {
+  if header.entries.first_where(entry => stated_by(entry) == unit) is some(entry) {
     return "#{entry.keyword}"
   }
 
-  if states(column_name, unit) { "the energy column" } else { none }
+  if stated_in(column_name) == unit { "the energy column" } else { none }
 }
 
-fn entry_states(entry: Entry, unit: Str) -> Bool {
-  claim result == unit_text.line_states(entry.bytes(), unit)
+// Returns the unit that XUNITS states, on any of its lines.
+pub fn of_energies(header: Header) -> Unit? {
+  claim (result is not none) == unit_text.has_own_unit(header.lines())
+  claim if result is some(unit) { unit_text.is_own_unit(unit.symbol, header.lines()) }
+
+  for entry in header.entries {
+    if entry.keyword == "XUNITS" and stated_by(entry) is some(unit) { return unit }
+  }
+
+  none
+}
+
+fn stated_by(entry: Entry) -> Unit? {
+  claim every unit: Unit {
+    (result == unit) == unit_text.line_states(entry.bytes(), unit.symbol)
+  }
 
   match entry.keyword {
-    "XUNITS" => states(entry.rest, unit)
-    "OFFSET" | "XPERCHAN" => states(entry.label, unit)
-    else => false
+    "XUNITS" => stated_in(entry.rest)
+    "OFFSET" | "XPERCHAN" => stated_in(entry.label)
+    else => none
   }
 }
 
-pub fn states_a_unit(place: Str) -> Bool { states(place, "eV") or states(place, "keV") }
+pub fn stated_in(place: Str) -> Unit? {
+  claim every unit: Unit { (result == unit) == unit_text.states(place, unit.symbol) }
 
-// Only the first eV or keV counts, so "keV (was eV)" states keV.
-fn states(place: Str, unit: Str) -> Bool {
-  claim result == unit_text.states(place, unit)
-
-  for word in place.bytes.split_where(byte => not byte.is_letter()) {
-    if Unit.parse(word) is not none { return word.equals_no_case_ascii(unit) }
-  }
-
-  false
+  find_word(place)?.unit
 }
 
 // Replaces the word that states a unit, if there is one, and keeps the rest.
@@ -88,14 +94,34 @@ pub fn restated(place: Str, unit: Unit) -> Text {
 
   proof symbol_is_stated(place, unit.symbol)
   proof colons_stay(place, unit.symbol)
-  (before, after) = around_unit(place) else return place
-  "{before}{unit.symbol}{after}"
+  word = find_word(place) else return place
+  "{word.before}{unit.symbol}{word.after}"
 }
 
-// Returns all that comes before and after the word that states a unit, if there is one.
-fn around_unit(place: Str) -> (Str, Str)? {
+// Other text can change what the word means, as in "µeV" or "10 eV/channel". So it's ambiguous
+// unless it's all of the place, or alone in a pair of brackets.
+pub fn is_ambiguous(place: Str) -> Bool {
+  claim result == unit_text.is_ambiguous(place)
+
+  word = find_word(place) else return false
+  left = word.before.trim()
+  right = word.after.trim()
+  not (left.is_empty() and right.is_empty()
+    or left.ends_with("(") and right.starts_with(")")
+    or left.ends_with("[") and right.starts_with("]"))
+}
+
+// The word that states a unit, with all that comes before and after it.
+type UnitWord { before: Str, unit: Unit, after: Str }
+
+// Only the first eV or keV counts, so "keV (was eV)" states keV.
+fn find_word(place: Str) -> UnitWord? {
+  claim every unit: Unit {
+    (result?.unit == unit) == unit_text.states(place, unit.symbol)
+  }
+
   claim match result {
-    some((before, after)) => unit_text.around_unit(place) == (before.bytes, after.bytes)
+    some(word) => unit_text.around_unit(place) == (word.before.bytes, word.after.bytes)
     none => unit_text.around_unit(place) is none
   }
 
@@ -113,37 +139,12 @@ fn around_unit(place: Str) -> (Str, Str)? {
 
     proof first_word_splits(place.bytes[start..])
     end = start + word.size
-    if Unit.parse(word) is not none { return (place[..start], place[end..]) }
+    if Unit.parse(word) is some(unit) {
+      return UnitWord { before: place[..start], unit, after: place[end..] }
+    }
+
     start = end + 1
   }
 
   none
-}
-
-// Other text can change what the word means, as in "µeV" or "10 eV/channel". So to be relied on,
-// it has to be all of the place, or alone in a pair of brackets.
-pub fn is_qualified(place: Str) -> Bool {
-  claim result == unit_text.is_qualified(place)
-
-  (before, after) = around_unit(place) else return false
-  left = before.trim()
-  right = after.trim()
-  not (left.is_empty() and right.is_empty()
-    or left.ends_with("(") and right.starts_with(")")
-    or left.ends_with("[") and right.starts_with("]"))
-}
-
-// Returns the unit that XUNITS states, on any of its lines.
-pub fn of_energies(header: Header) -> Unit? {
-  claim (result is not none) == unit_text.has_own_unit(header.lines())
-  claim if result is some(unit) { unit_text.is_own_unit(unit.symbol, header.lines()) }
-
-  if xunits_states(header, "eV") { return :ev }
-  if xunits_states(header, "keV") { :kev } else { none }
-}
-
-fn xunits_states(header: Header, unit: Str) -> Bool {
-  claim result == unit_text.is_own_unit(unit, header.lines())
-
-  header.entries.any(entry => entry.keyword == "XUNITS" and states(entry.rest, unit))
 }

@@ -1,22 +1,18 @@
 import ./header as headers
 
-fn unit_in(place: Str) -> Text {
-  ["eV", "keV"].filter(unit => states(place, unit)).join(" and ")
-}
-
-test unit_in {
-  "Energy Loss (eV)" => "eV"
-  "energy_keV"       => "keV"
-  "-eV/ch"           => "eV"
-  "10KEV"            => "keV"
-  "keV (was eV)"     => "keV"
-  "meV, or ev"       => "eV"
-  "µeV"              => "eV"
-  "energy"           => ""
-  "energykeV"        => ""
-  "meV"              => ""
-  "nm"               => ""
-  ""                 => ""
+test stated_in {
+  "Energy Loss (eV)" => :ev
+  "energy_keV"       => :kev
+  "-eV/ch"           => :ev
+  "10KEV"            => :kev
+  "keV (was eV)"     => :kev
+  "meV, or ev"       => :ev
+  "µeV"              => :ev
+  "energy"           => none
+  "energykeV"        => none
+  "meV"              => none
+  "nm"               => none
+  ""                 => none
 }
 
 fn verdict(lines: Str, column_name: Str) -> Text {

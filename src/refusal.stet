@@ -11,7 +11,7 @@ pub type Refusal =
   | mixed_units(in_ev: Text, in_kev: Text)
   | other_unit(place: Text, unit: Text, keyword: Text)
   | no_energy_unit
-  | qualified_unit(value: Text)
+  | ambiguous_unit(value: Text)
   | has_header_rows
   | several_names(keyword: Text, first: Text, other: Text)
   | setting_not_ascii(keyword: Text)
@@ -45,7 +45,7 @@ pub fn Refusal.message(self) -> Text {
     :other_unit(place, unit, keyword) =>
       "energy units disagree: {place} is in {unit}, but the unit on #{keyword} isn't eV or keV"
     :no_energy_unit => "--unit needs an #XUNITS value that states eV or keV"
-    :qualified_unit(value) =>
+    :ambiguous_unit(value) =>
       "--unit needs #XUNITS to have eV or keV alone or in brackets, but it's {quoted(value)}"
     :has_header_rows => "the CSV has header rows of its own, so it can't take --header"
     :several_names(keyword, first, other) => "can't set #{keyword}, since its lines have different names: {quoted(first)} and {quoted(other)}"

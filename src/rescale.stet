@@ -90,12 +90,12 @@ pub fn in_unit(take original: Spectrum, unit: Unit) -> Spectrum {
 
 fn check_xunits(header: Header) {
   claim succeeds == every line in header.lines() {
-    keyword(line) != "XUNITS" or not unit_text.is_qualified(rest(line))
+    keyword(line) != "XUNITS" or not unit_text.is_ambiguous(rest(line))
   }
 
   for entry in header.entries {
-    if entry.keyword == "XUNITS" and energy_unit.is_qualified(entry.rest) {
-      fail Refusal.qualified_unit(entry.value())
+    if entry.keyword == "XUNITS" and energy_unit.is_ambiguous(entry.rest) {
+      fail Refusal.ambiguous_unit(entry.value())
     }
   }
 }

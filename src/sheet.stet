@@ -229,7 +229,7 @@ fn are_column_names(cells: [Text]) -> Bool {
   [first, second] = cells else return false
   starts_with_letter(first)
     and starts_with_letter(second)
-    and (starts_with_energy(first) or energy_unit.states_a_unit(first))
+    and (starts_with_energy(first) or energy_unit.stated_in(first) is not none)
     and not are_swapped_names(cells)
 }
 

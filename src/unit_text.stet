@@ -77,7 +77,7 @@ pub spec fn around_unit(place: [u8]) -> ([u8], [u8])? {
 }
 
 // The place states a unit by a word that isn't all of it, nor alone in a pair of brackets.
-pub spec fn is_qualified(place: [u8]) -> Bool {
+pub spec fn is_ambiguous(place: [u8]) -> Bool {
   opaque
   (before, after) = around_unit(place) else return false
   match (before.trim().last(), after.trim().first()) {
@@ -89,7 +89,7 @@ pub spec fn is_qualified(place: [u8]) -> Bool {
 // XUNITS states eV or keV, and no line of it could mean some multiple of that.
 pub spec fn has_plain_unit(lines: [[u8]]) -> Bool {
   has_own_unit(lines)
-    and every line in lines { keyword(line) != "XUNITS" or not is_qualified(rest(line)) }
+    and every line in lines { keyword(line) != "XUNITS" or not is_ambiguous(rest(line)) }
 }
 
 // Each numeral is in the unit of its own file, which has these header lines. A keV is 1000 eV.
