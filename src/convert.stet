@@ -69,8 +69,8 @@ pub fn run_in_unit(input: [u8], unit: Unit, required: Required) -> Converted {
 }
 
 fn sheet_in_unit(take original: Spectrum, unit: Unit) -> Text {
-  is_rescaled = energy_unit.of_energies(original.header) != unit
-  sheet.write(rescale.in_unit(original, unit), if is_rescaled { unit } else { none })
+  (converted, is_rescaled) = rescale.in_unit(original, unit)
+  sheet.write(converted, if is_rescaled { unit } else { none })
 }
 
 // All that's kept of the file that --header names. It has none of that file's points.

@@ -60,22 +60,22 @@ spec fn has_energy_unit(name: [u8]) -> Bool {
   name == "XUNITS" or name == "OFFSET" or name == "XPERCHAN"
 }
 
-pub fn in_unit(take original: Spectrum, unit: Unit) -> Spectrum {
+// Returns the spectrum in this unit, and whether it had to be rescaled for that.
+pub fn in_unit(take original: Spectrum, unit: Unit) -> (Spectrum, Bool) {
   spec lines = (old original).header.lines()
   claim succeeds == can_be_in(unit, lines)
-  claim if succeeds and is_own_unit(unit.symbol, lines) { result == old original }
-  claim if succeeds { is_own_unit(unit.symbol, result.header.lines()) }
-  claim if succeeds { has_same_quantities(old original, result) }
-  claim if succeeds and not is_own_unit(unit.symbol, lines) {
-    has_same_axis(lines, result.header.lines())
+  claim if succeeds { result.1 == not is_own_unit(unit.symbol, lines) }
+  claim if succeeds { is_own_unit(unit.symbol, result.0.header.lines()) }
+  claim if succeeds { has_same_quantities(old original, result.0) }
+  claim if succeeds { keeps_other_lines(lines, result.0.header.lines()) }
+  claim if succeeds {
+    if result.1 { has_same_axis(lines, result.0.header.lines()) } else { result.0 == old original }
   }
-
-  claim if succeeds { keeps_other_lines(lines, result.header.lines()) }
 
   proof unit_text.own_unit_is_stated(lines)
   own = energy_unit.of_energies(original.header) else fail Refusal.no_energy_unit
   check_xunits(original.header)
-  if own == unit { return original }
+  if own == unit { return (original, false) }
 
   header = header_in(original.header, unit)
   points = original.points.map(point => Point {
@@ -85,7 +85,7 @@ pub fn in_unit(take original: Spectrum, unit: Unit) -> Spectrum {
 
   proof header_stays_usable(lines, header.lines())
   proof unit_text.own_unit_is_stated(header.lines())
-  Spectrum(header, points)
+  (Spectrum(header, points), true)
 }
 
 fn check_xunits(header: Header) {

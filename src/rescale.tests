@@ -2,7 +2,7 @@ import ./header as headers
 
 // Takes header lines that are separated by |, and returns them in the same way.
 fn lines_in(lines: Str, unit: Unit) -> Text {
-  rescaled = in_unit(Spectrum(headers.of(lines.split('|').list()), []), unit) catch e {
+  (rescaled, _) = in_unit(Spectrum(headers.of(lines.split('|').list()), []), unit) catch e {
     return e.message()
   }
 
@@ -57,7 +57,7 @@ test "the energies are rescaled, and the counts keep their spelling" {
     count: number.of(count),
   })
 
-  rescaled = in_unit(Spectrum(headers.of(["#XUNITS: eV"]), points), :kev)
+  (rescaled, _) = in_unit(Spectrum(headers.of(["#XUNITS: eV"]), points), :kev)
   expect rescaled.points.map(point => "{point.energy.text},{point.count.text}")
     == ["8.02,1.204E+03", "0,+0.50"]
 }

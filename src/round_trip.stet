@@ -107,7 +107,7 @@ pub fn rescaled_file_comes_back(file: Str, unit: Unit, required: Required) -> Pr
   there = run_in_unit(file, unit, required) catch _ { return proof_only(true) }
   plain = run(:to_csv, file, required)
   first = emsa.read(decode(file).0, required)
-  rescaled = rescale.in_unit(copy first, unit)
+  (rescaled, _) = rescale.in_unit(copy first, unit)
   csv = sheet_in_unit(copy first, unit)
   prove decode(there.bytes).0 == csv
   prove header_text.keywords(rescaled.header.lines()) == header_text.keywords(first.header.lines())
