@@ -8,17 +8,31 @@ const counts_msa: Str = embed "../samples/counts.msa"
 const counts_csv: Str = embed "../samples/counts.csv"
 const pairs_msa: Str = embed "../samples/pairs.msa"
 
-fn with_tool(scene: fn()) {
-  files: [(Str, [u8])] = [("counts.msa", counts_msa), ("counts.csv", counts_csv)]
+fn with_files(files: [(Str, [u8])], scene: fn()) {
   scenarios.run(main, autostart: false, files: files, scene)
 }
+
+fn with_samples(scene: fn()) {
+  with_files([("counts.msa", counts_msa), ("counts.csv", counts_csv)], scene)
+}
+
+fn msa_of(header: Str, data: Str) -> Text {
+  "{header}\n#SPECTRUM    : Spectral Data Starts Here\n{data}\n#ENDOFDATA   : \n"
+}
+
+fn csv_of(header: Str, rows: Str) -> Text {
+  header.lines().map(line => line.replace_first(":", ",:") + "\n").join("") + rows
+}
+
+// An EMSA/MAS file is written with these line endings.
+fn with_crlf(text: Str) -> Text { text.replace("\n", "\r\n") }
 
 fn refused(reason: Str) -> CommandResult {
   CommandResult { exit_code: 1, stderr: "emsa: standard input: {reason}\n" }
 }
 
 test "counts alone become CSV with their energies" with scenarios {
-  with_tool(() => {
+  with_samples(() => {
     expect run_command("to-csv counts.msa") == CommandResult { stdout: counts_csv }
     expect run_command("to-csv", input: counts_msa) == CommandResult { stdout: counts_csv }
     expect run_command("to-csv -", input: "\u{feff}{counts_msa}#CHECKSUM    : 31337\r\n")
@@ -27,14 +41,14 @@ test "counts alone become CSV with their energies" with scenarios {
 }
 
 test "pairs become CSV as they were spelled" with scenarios {
-  with_tool(() => {
+  with_samples(() => {
     expect run_command("to-csv", input: pairs_msa).stdout
       .ends_with("energy,count\n8020.0,112\n8030.0,968\n8040.5,1.204E+03\n8050.0,431\n")
   })
 }
 
 test "a bad file is refused with its reason, and nothing is printed" with scenarios {
-  with_tool(() => {
+  with_samples(() => {
     expect run_command("to-csv", input: counts_msa.replace("#OWNER", "#AUTHOR"))
       == refused("required keyword #OWNER is missing")
     expect run_command("to-csv", input: "#OWNER : me\r\n{counts_msa}")
@@ -49,7 +63,7 @@ test "a bad file is refused with its reason, and nothing is printed" with scenar
 }
 
 test "a round trip gives back the same file, in either layout" with scenarios {
-  with_tool(() => {
+  with_samples(() => {
     expect run_command("from-csv counts.csv") == CommandResult { stdout: counts_msa }
     pairs_csv = run_command("to-csv", input: pairs_msa).stdout
     expect run_command("from-csv", input: pairs_csv) == CommandResult { stdout: pairs_msa }
@@ -57,7 +71,7 @@ test "a round trip gives back the same file, in either layout" with scenarios {
 }
 
 test "moving one energy turns counts alone into pairs" with scenarios {
-  with_tool(() => {
+  with_samples(() => {
     moved = run_command("from-csv", input: counts_csv.replace("532.3,", "532.3000001,"))
     expect moved.exit_code == 0
     expect moved.stdout.contains("#DATATYPE    : XY\r\n")
@@ -70,7 +84,7 @@ test "moving one energy turns counts alone into pairs" with scenarios {
 }
 
 test "a bad CSV is refused for the same reasons" with scenarios {
-  with_tool(() => {
+  with_samples(() => {
     expect run_command("from-csv", input: counts_csv.replace("#OWNER", "#AUTHOR"))
       == refused("required keyword #OWNER is missing")
     expect run_command("from-csv", input: "#OWNER,: me\n{counts_csv}")
@@ -81,7 +95,7 @@ test "a bad CSV is refused for the same reasons" with scenarios {
 }
 
 test "a CSV's order is checked as its rows have it" with scenarios {
-  with_tool(() => {
+  with_samples(() => {
     sheet = "#ENDOFDATA,: a\n#SPECTRUM,: x\n#TITLE,: t\n1,2\n"
     expect run_command("from-csv --required TITLE,SPECTRUM,ENDOFDATA", input: sheet)
       == refused("required keywords are out of order: #SPECTRUM must come before #ENDOFDATA")
@@ -89,7 +103,7 @@ test "a CSV's order is checked as its rows have it" with scenarios {
 }
 
 test "an optional line that begins with the word spectrum is carried along" with scenarios {
-  with_tool(() => {
+  with_samples(() => {
     sheet = counts_csv.replace("#BEAMKV", "#Spectrum ID,: 42\n#BEAMKV")
     file = counts_msa.replace("#BEAMKV", "#Spectrum ID: 42\r\n#BEAMKV")
     with_own_start = sheet.replace("energy,count", "#SPECTRUM    ,: go\nenergy,count")
@@ -119,16 +133,10 @@ const nickel_header = """
 
 fn nickel_with_offset(lines: Str) -> Text { nickel_header.replace("#OFFSET      : 7460.", lines) }
 
-fn nickel_msa(header: Str) -> Text {
-  "{header}\n#SPECTRUM    : Spectral Data Starts Here\n12,\n5034,\n503,\n#ENDOFDATA   : \n"
-}
-
-fn nickel_csv(header: Str, rows: Str = "energy,count\n7460,12\n7470,5034\n7480,503\n") -> Text {
-  header.lines().map(line => line.replace_first(":", ",:") + "\n").join("") + rows
-}
+fn nickel_msa(header: Str) -> Text { msa_of(header, "12,\n5034,\n503,") }
 
 test "OFFSET VOLTAGE doesn't stand in for a missing OFFSET" with scenarios {
-  with_tool(() => {
+  with_samples(() => {
     file = nickel_msa(nickel_with_offset("#OFFSET VOLTAGE: 3"))
     expect run_command(each("to-csv", "to-csv --required ''"), input: file)
       == refused("required keyword #OFFSET is missing")
@@ -139,16 +147,16 @@ test "optional lines that begin with another keyword are carried along" with sce
   optional = "#OFFSET VOLTAGE -keV: 3\n#TIME ZONE   : UTC\n#CHECKSUM TYPE: none\n#XPOSITION mm: 1.5"
   offset = each("#OFFSET (eV) : 7460.", "#OFFSET eV   : 7460.")
   header = nickel_with_offset("{offset}\n{optional}")
-  with_tool(() => {
-    expect run_command("to-csv", input: nickel_msa(header))
-      == CommandResult { stdout: nickel_csv(header) }
-    expect run_command("from-csv -r 'OFFSET,time zone,XPOSITION'", input: nickel_csv(header))
-      == CommandResult { stdout: nickel_msa(header).replace("\n", "\r\n") }
+  sheet = csv_of(header, "energy,count\n7460,12\n7470,5034\n7480,503\n")
+  with_samples(() => {
+    expect run_command("to-csv", input: nickel_msa(header)) == CommandResult { stdout: sheet }
+    expect run_command("from-csv -r 'OFFSET,time zone,XPOSITION'", input: sheet)
+      == CommandResult { stdout: with_crlf(nickel_msa(header)) }
   })
 }
 
 test "--required takes a keyword of several words, but not a unit" with scenarios {
-  with_tool(() => {
+  with_samples(() => {
     file = nickel_msa(nickel_header)
     expect run_command("to-csv --required 'TIME ZONE'", input: file)
       == refused("required keyword #TIME ZONE is missing")
@@ -159,15 +167,15 @@ test "--required takes a keyword of several words, but not a unit" with scenario
 const kev_rows = "7.46,12\n7.47,5034\n7.48,503\n"
 
 test "a column in keV is refused under a header in eV" with scenarios {
-  with_tool(() => {
-    sheet = nickel_csv(nickel_header, "Energy (keV),Counts\n{kev_rows}")
+  with_samples(() => {
+    sheet = csv_of(nickel_header, "Energy (keV),Counts\n{kev_rows}")
     expect run_command("from-csv", input: sheet)
       == refused("energy units disagree: #XUNITS is in eV, but the energy column is in keV")
   })
 }
 
 test "a step in eV isn't added to an offset in keV, whatever is required" with scenarios {
-  with_tool(() => {
+  with_samples(() => {
     header = "#DATATYPE: Y\n#XPERCHAN -eV: 10.\n#OFFSET -keV: 7.46\n"
     file = "{header}#SPECTRUM:\n12,\n5034,\n503,\n#ENDOFDATA:\n"
     expect run_command("to-csv --required ''", input: file)
@@ -176,7 +184,7 @@ test "a step in eV isn't added to an offset in keV, whatever is required" with s
 }
 
 test "pairs are refused for mixed units too, though they don't need the offset" with scenarios {
-  with_tool(() => {
+  with_samples(() => {
     file = nickel_msa(nickel_with_offset("#OFFSET (keV): 7.46"))
       .replace(": eV", ": Energy Loss (EV)")
       .replace(": Y\n", ": XY\n")
@@ -187,38 +195,37 @@ test "pairs are refused for mixed units too, though they don't need the offset" 
 }
 
 test "units that agree are accepted, however they're written" with scenarios {
-  with_tool(() => {
+  with_samples(() => {
     header = nickel_with_offset("#OFFSET KEV  : 7.46")
       .replace(": eV", ": keV")
       .replace("#XPERCHAN    : 10.", "#XPERCHAN -keV/ch: 0.01")
-    sheet = nickel_csv(header, "energy_keV,counts per eV\n{kev_rows}")
+    sheet = csv_of(header, "energy_keV,counts per eV\n{kev_rows}")
     expect run_command("from-csv", input: sheet)
-      == CommandResult { stdout: nickel_msa(header).replace("\n", "\r\n") }
+      == CommandResult { stdout: with_crlf(nickel_msa(header)) }
   })
 }
 
 test "swapped columns are refused, though the counts' name states a unit" with scenarios {
-  with_tool(() => {
+  with_samples(() => {
     swapped = "Intensity (counts/eV),Energy (eV)\n5,100\n9,110\n4,120\n"
     reason = `the columns look swapped: the energies must come first, not "Intensity (counts/eV)"`
     expect run_command("from-csv --required '' {each("--set XUNITS=eV", "")}", input: swapped)
       == refused("line 1: {reason}")
 
     both = "Energy (eV),Energy deposited\n100,5\n110,9\n120,4\n"
-    expect run_command("from-csv --required ''", input: both) == CommandResult {
-      stdout: "#DATATYPE    : Y\r\n#XPERCHAN    : 10\r\n#OFFSET      : 100\r\n"
-        + "#SPECTRUM    : Spectral Data Starts Here\r\n5,\r\n9,\r\n4,\r\n#ENDOFDATA   : \r\n",
-    }
+    header = "#DATATYPE    : Y\n#XPERCHAN    : 10\n#OFFSET      : 100"
+    expect run_command("from-csv --required ''", input: both)
+      == CommandResult { stdout: with_crlf(msa_of(header, "5,\n9,\n4,")) }
   })
 }
 
 test "--set puts XUNITS right, and converts no unit" with scenarios {
-  with_tool(() => {
+  with_samples(() => {
     header = nickel_header.replace("10.", "10").replace("7460.", "7460")
-    sheet = nickel_csv(header, "Energy (keV),count\n{kev_rows}")
+    sheet = csv_of(header, "Energy (keV),count\n{kev_rows}")
     corrected = header.replace(": eV", ": keV").replace(": 10", ": 0.01").replace("7460", "7.46")
     expect run_command("from-csv --set XUNITS=keV", input: sheet) == CommandResult {
-      stdout: nickel_msa(corrected).replace("\n", "\r\n"),
+      stdout: with_crlf(nickel_msa(corrected)),
       stderr: """
         emsa: standard input: changed #XPERCHAN from "10" to "0.01" to suit the data
         emsa: standard input: changed #OFFSET from "7460" to "7.46" to suit the data
@@ -229,7 +236,7 @@ test "--set puts XUNITS right, and converts no unit" with scenarios {
 }
 
 test "--set supplies a missing keyword, and isn't reported" with scenarios {
-  with_tool(() => {
+  with_samples(() => {
     sheet = counts_csv.replace("#OWNER       ,: Microscopy Lab\n", "")
     expect run_command("from-csv --set 'owner=Microscopy Lab' --set=BEAMKV=200", input: sheet)
       == CommandResult { stdout: counts_msa.replace("120.0", "200") }
@@ -238,10 +245,8 @@ test "--set supplies a missing keyword, and isn't reported" with scenarios {
 
 const net_csv = "keV,Net\n7.46,266.5\n7.47,736.0\n7.48,250.5\n"
 
-fn with_crlf(text: Str) -> Text { text.replace("\n", "\r\n") + "\r\n" }
-
 test "settings alone can give two columns a whole header, but no owner is made up" with scenarios {
-  file = with_crlf("""
+  header = """
     #FORMAT      : EMSA/MAS Spectral Data File
     #VERSION     : 1.0
     #TITLE       : Nickel
@@ -256,23 +261,19 @@ test "settings alone can give two columns a whole header, but no owner is made u
     #XPERCHAN    : 0.01
     #OFFSET      : 7.46
     #SIGNALTYPE  : EDS
-    #SPECTRUM    : Spectral Data Starts Here
-    266.5,
-    736.0,
-    250.5,
-    """)
+    """
   command = "from-csv --set SIGNALTYPE=EDS --set YUNITS=counts --set XUNITS=keV --set OWNER=lab"
     + " --set TITLE=Nickel --set TIME=09:30 --set DATE=06-JAN-2027"
-  with_tool(() => {
+  with_samples(() => {
     expect run_command(command, input: net_csv)
-      == CommandResult { stdout: "{file}#ENDOFDATA   : \r\n" }
+      == CommandResult { stdout: with_crlf(msa_of(header, "266.5,\n736.0,\n250.5,")) }
     expect run_command(command.replace(" --set OWNER=lab", ""), input: net_csv)
       == refused("required keyword #OWNER is missing")
   })
 }
 
 test "a wrong setting exits with 2, and so does one for to-csv" with scenarios {
-  with_tool(() => {
+  with_samples(() => {
     arguments = each("OWNER", "OFFSET=1", "CHECKSUM=1", "A=1 --set a=2", "'A=1\n#B: 2'")
     wrong = run_command("from-csv counts.csv --set {arguments}")
     expect wrong.exit_code == 2 and wrong.stdout == "" and wrong.stderr.starts_with("emsa: --set")
@@ -281,7 +282,7 @@ test "a wrong setting exits with 2, and so does one for to-csv" with scenarios {
 }
 
 test "the user's keywords and order replace the standard ones" with scenarios {
-  with_tool(() => {
+  with_samples(() => {
     short = "#OFFSET: 1\r\n#XPERCHAN: 2\r\n#DATATYPE: Y\r\n#SPECTRUM:\r\n7,\r\n#ENDOFDATA:\r\n"
     expect run_command("to-csv", input: short).exit_code == 1
     sheet = run_command("to-csv --required offset,datatype,spectrum", input: short).stdout
@@ -301,7 +302,7 @@ test "the user's keywords and order replace the standard ones" with scenarios {
 }
 
 test "--out writes a file, unless the input is refused" with scenarios {
-  with_tool(() => {
+  with_samples(() => {
     expect run_command("to-csv counts.msa -o new.csv") == CommandResult {}
     expect read_file("new.csv") == counts_csv
     expect run_command("to-csv -o new.csv", input: "nonsense").exit_code == 1
@@ -313,7 +314,7 @@ test "--out writes a file, unless the input is refused" with scenarios {
 }
 
 test "the input is never overwritten" with scenarios {
-  with_tool(() => {
+  with_samples(() => {
     expect run_command("to-csv counts.msa -o ./counts.msa")
       == CommandResult { exit_code: 2, stderr: "emsa: --out names the input file\n" }
     expect read_file("counts.msa") == counts_msa
@@ -321,21 +322,21 @@ test "the input is never overwritten" with scenarios {
 }
 
 test "whatever fails, the output is the old file or the new one" with scenarios {
-  with_tool(() => {
+  with_samples(() => {
     write_file("out.msa", pairs_msa)
     check_all_or_nothing("from-csv counts.csv -o out.msa", reads: ["to-csv out.msa"])
   })
 }
 
 test "a file is never seen half written" with scenarios {
-  with_tool(() => {
+  with_samples(() => {
     write_file("out.msa", pairs_msa)
     check_concurrent("from-csv counts.csv -o out.msa", "to-csv out.msa")
   })
 }
 
 test "a missing file or a wrong command exits with 2" with scenarios {
-  with_tool(() => {
+  with_samples(() => {
     expect run_command("to-csv x")
       == CommandResult { exit_code: 2, stderr: "emsa: can't read \"x\": no such file or folder\n" }
     expect run_command("sideways").exit_code == 2
@@ -344,7 +345,7 @@ test "a missing file or a wrong command exits with 2" with scenarios {
 }
 
 test "a reader that goes away ends the tool with 141" with scenarios {
-  with_tool(() => {
+  with_samples(() => {
     process = start_command("to-csv counts.msa")
     process.close_output()
     expect process.wait_for_exit(1m) == 141
@@ -371,8 +372,9 @@ const grain_header = """
 
 const grain_end = "#ENDOFDATA   : End of data"
 
-const grain_msa: Text =
-  with_crlf("{grain_header}\n40., 52.,\n310., 780.,\n295., 48.,\n{grain_end}\n#CHECKSUM    : 1234")
+const grain_msa: Text = with_crlf(
+  "{grain_header}\n40., 52.,\n310., 780.,\n295., 48.,\n{grain_end}\n#CHECKSUM    : 1234\n"
+)
 
 const old_msa = """
   #FORMAT      : EMSA/MAS Spectral Data File
@@ -396,16 +398,17 @@ const old_msa = """
 
   """
 
-fn with_headers(scene: fn()) {
-  files: [(Str, [u8])] = [("net.csv", net_csv), ("grain.msa", grain_msa), ("old.msa", old_msa)]
-  scenarios.run(main, autostart: false, files: files, scene)
-}
+const lenders: [(Str, [u8])] = [
+  ("net.csv", net_csv),
+  ("grain.msa", grain_msa),
+  ("old.msa", old_msa),
+]
 
 test "--header borrows a header, but not its data or its checksum" with scenarios {
   header = grain_header.replace(": 6.", ": 3").replace("7.44", "7.46")
-  with_headers(() => {
+  with_files(lenders, () => {
     expect run_command("from-csv net.csv --header grain.msa") == CommandResult {
-      stdout: with_crlf("{header}\n266.5, 736.0,\n250.5,\n{grain_end}"),
+      stdout: with_crlf("{header}\n266.5, 736.0,\n250.5,\n{grain_end}\n"),
       stderr: """
         emsa: net.csv: changed #NPOINTS from "6." to "3" to suit the data
         emsa: net.csv: changed #OFFSET from "7.44" to "7.46" to suit the data
@@ -418,7 +421,7 @@ test "--header borrows a header, but not its data or its checksum" with scenario
 test "a borrowed header takes settings, and describes pairs" with scenarios {
   command = "from-csv --header old.msa --set '##stage=tilt=15' --set 'title=Copper, net'"
     + " --set beamkv=200 --set 'OWNER=Microscopy Lab'"
-  file = with_crlf("""
+  header = """
     #FORMAT      : EMSA/MAS Spectral Data File
     #VERSION     : 1.0
     #TITLE       : Copper, net
@@ -435,14 +438,10 @@ test "a borrowed header takes settings, and describes pairs" with scenarios {
     #OFFSET      : 8020
     #BEAMKV   -kV: 200
     ##STAGE      : tilt=15
-    #SPECTRUM    : Spectral Data Starts Here
-    8020, 112
-    8030, 968
-    8050, 431
-    """)
-  with_headers(() => {
+    """
+  with_files(lenders, () => {
     expect run_command(command, input: "8020,112\n8030,968\n8050,431\n") == CommandResult {
-      stdout: "{file}#ENDOFDATA   : \r\n",
+      stdout: with_crlf(msa_of(header, "8020, 112\n8030, 968\n8050, 431")),
       stderr: """
         emsa: standard input: changed #NCOLUMNS from "3" to "1" to suit the data
         emsa: standard input: changed #DATATYPE from "Y" to "XY" to suit the data
@@ -455,7 +454,7 @@ test "a borrowed header takes settings, and describes pairs" with scenarios {
 }
 
 test "a borrowed header is checked against the list and the CSV" with scenarios {
-  with_headers(() => {
+  with_files(lenders, () => {
     expect run_command("from-csv --header old.msa", input: net_csv)
       == refused("required keyword #OWNER is missing")
     expect run_command("from-csv --header old.msa --set OWNER=lab", input: net_csv)
@@ -468,7 +467,7 @@ test "a borrowed header is checked against the list and the CSV" with scenarios 
 }
 
 test "a file that to-csv refuses can't be borrowed from, and is named" with scenarios {
-  with_headers(() => {
+  with_files(lenders, () => {
     write_file("cut.msa", grain_msa.replace("295., 48.,\r\n", ""))
     expect run_command("from-csv net.csv --header cut.msa") == CommandResult {
       exit_code: 1,
@@ -478,7 +477,7 @@ test "a file that to-csv refuses can't be borrowed from, and is named" with scen
 }
 
 test "the borrowed file is never overwritten" with scenarios {
-  with_headers(() => {
+  with_files(lenders, () => {
     expect run_command("from-csv net.csv --header grain.msa --out ./grain.msa")
       == CommandResult { exit_code: 2, stderr: "emsa: --out names the --header file\n" }
     expect read_file("grain.msa") == grain_msa
@@ -486,7 +485,7 @@ test "the borrowed file is never overwritten" with scenarios {
 }
 
 test "--header exits with 2 for a missing file, for -, and for to-csv" with scenarios {
-  with_headers(() => {
+  with_files(lenders, () => {
     write_file("-", grain_msa)
     expect run_command("from-csv net.csv --header {each("x", "-")}", input: grain_msa).exit_code
       == 2
@@ -512,17 +511,13 @@ const loss_header = """
   #BEAMKV   -kV: 120.0
   """
 
-fn file_of(header: Str, data: Str) -> Text {
-  "{header}\n#SPECTRUM    : Spectral Data Starts Here\n{data}\n#ENDOFDATA   : \n"
-}
-
 test "--unit rescales counts alone, and nothing is reported" with scenarios {
   header = loss_header.replace("(eV)", "(keV)").replace("2.50", "0.0025").replace("995.0", "0.995")
   rows = "energy (keV),count\n0.995,4066.\n0.9975,3996.\n1,1.204E+03\n1.0025,0.50\n"
-  with_tool(() => {
-    write_file("nickel.msa", file_of(loss_header, "4066., 3996.,\n1.204E+03, 0.50,"))
+  with_samples(() => {
+    write_file("nickel.msa", msa_of(loss_header, "4066., 3996.,\n1.204E+03, 0.50,"))
     expect run_command("to-csv nickel.msa --unit keV")
-      == CommandResult { stdout: nickel_csv(header, rows) }
+      == CommandResult { stdout: csv_of(header, rows) }
   })
 }
 
@@ -534,10 +529,10 @@ test "--unit rescales pairs without rounding, in any case" with scenarios {
     #XPERCHAN    : varies
     #OFFSET      :-4.65E-01
     """
-  file = file_of(header, "-.465, 3\n-0.0, 12\n+0.30000000000000004, 7.\n7.46, 968\n1.5E+01, 0")
+  file = msa_of(header, "-.465, 3\n-0.0, 12\n+0.30000000000000004, 7.\n7.46, 968\n1.5E+01, 0")
   rows = "energy (eV),count\n-465,3\n0,12\n300.00000000000004,7.\n7460,968\n15000,0\n"
-  sheet = nickel_csv(header.replace("KEV", "eV").replace("-4.65E-01", " -465"), rows)
-  with_tool(() => {
+  sheet = csv_of(header.replace("KEV", "eV").replace("-4.65E-01", " -465"), rows)
+  with_samples(() => {
     expect run_command("to-csv --required '' --unit EV", input: file)
       == CommandResult { stdout: sheet }
   })
@@ -545,15 +540,15 @@ test "--unit rescales pairs without rounding, in any case" with scenarios {
 
 test "--unit changes nothing in a file that's already in the unit" with scenarios {
   header = "#XUNITS      : kev\n#DATATYPE    : Y\n#XPERCHAN    : 1.0E-02\n#OFFSET      : 7.460"
-  with_tool(() => {
-    expect run_command("to-csv --required '' --unit keV", input: file_of(header, "5, 9,"))
-      == CommandResult { stdout: nickel_csv(header, "energy,count\n7.460,5\n7.470,9\n") }
+  with_samples(() => {
+    expect run_command("to-csv --required '' --unit keV", input: msa_of(header, "5, 9,"))
+      == CommandResult { stdout: csv_of(header, "energy,count\n7.460,5\n7.470,9\n") }
   })
 }
 
 test "--unit refuses a file whose XUNITS states neither unit, or is missing" with scenarios {
-  file = file_of("{each("#XUNITS      : nm\n", "")}#DATATYPE    : XY", "380, 5\n381, 9")
-  with_tool(() => {
+  file = msa_of("{each("#XUNITS      : nm\n", "")}#DATATYPE    : XY", "380, 5\n381, 9")
+  with_samples(() => {
     expect run_command("to-csv --required '' --unit eV", input: file)
       == refused("--unit needs an #XUNITS value that states eV or keV")
   })
@@ -561,14 +556,14 @@ test "--unit refuses a file whose XUNITS states neither unit, or is missing" wit
 
 test "--unit doesn't put mixed units right" with scenarios {
   file = nickel_msa(nickel_with_offset("#OFFSET (keV): 7.46"))
-  with_tool(() => {
+  with_samples(() => {
     expect run_command("to-csv --unit {each("eV", "keV")}", input: file)
       == refused("energy units disagree: #XUNITS is in eV, but #OFFSET is in keV")
   })
 }
 
 test "--unit exits with 2 for any other unit, and for from-csv" with scenarios {
-  with_tool(() => {
+  with_samples(() => {
     wrong = run_command("to-csv counts.msa --unit {each("meV", "''", "'eV '", "'(keV)'")}")
     expect wrong.exit_code == 2 and wrong.stdout == "" and wrong.stderr.starts_with("emsa: --unit")
     backwards = run_command("from-csv counts.csv --unit eV")
@@ -584,7 +579,7 @@ const oxygen_header = """
   #OFFSET      : 531.8
   """
 
-fn oxygen_msa(header: Str) -> Text { file_of(header, "4066., 3996., 5015.,") }
+fn oxygen_msa(header: Str) -> Text { msa_of(header, "4066., 3996., 5015.,") }
 
 const oxygen_kev_rows = "energy (keV),count\n0.5318,4066.\n0.5319,3996.\n0.532,5015.\n"
 
@@ -594,14 +589,14 @@ test "a rescaled CSV names its unit in the row of names" with scenarios {
     .replace("#XPERCHAN    ", "#XPERCHAN -eV/ch")
     .replace("#OFFSET      ", "#OFFSET -    ")
   rescaled = header.replace("eV", "keV").replace("0.1", "0.0001").replace("531.8", "0.5318")
-  with_tool(() => {
+  with_samples(() => {
     expect run_command("to-csv --required '' --unit KEV", input: oxygen_msa(header))
-      == CommandResult { stdout: nickel_csv(rescaled, oxygen_kev_rows) }
+      == CommandResult { stdout: csv_of(rescaled, oxygen_kev_rows) }
   })
 }
 
 test "a rescaled CSV doesn't take back its old unit with its old header" with scenarios {
-  with_tool(() => {
+  with_samples(() => {
     sheet = run_command("to-csv counts.msa --unit keV").stdout
     rows = sheet.lines().filter(row => not row.starts_with("#")).join("\n")
     expect run_command("from-csv --header counts.msa", input: rows)
@@ -612,7 +607,7 @@ test "a rescaled CSV doesn't take back its old unit with its old header" with sc
 }
 
 test "a step or an offset in another unit isn't read as eV" with scenarios {
-  with_tool(() => {
+  with_samples(() => {
     milli = oxygen_msa(oxygen_header.replace("#XPERCHAN    : 0.1", "#XPERCHAN -meV: 100"))
     reason = "energy units disagree: #XUNITS is in eV, but the unit on #XPERCHAN isn't eV or keV"
     expect run_command("to-csv --required ''", input: milli) == refused(reason)
@@ -629,8 +624,8 @@ test "a step or an offset in another unit isn't read as eV" with scenarios {
 
 test "an offset in another unit is refused beside a column in eV, even for pairs" with scenarios {
   rows = "Energy (eV),count\n531.8,4066.\n531.9,3996.\n532.5,5015.\n"
-  sheet = nickel_csv("#DATATYPE    : XY\n#OFFSET-VOLTAGE: 5", rows)
-  with_tool(() => {
+  sheet = csv_of("#DATATYPE    : XY\n#OFFSET-VOLTAGE: 5", rows)
+  with_samples(() => {
     expect run_command("from-csv --required ''", input: sheet) == refused(
       "energy units disagree: the energy column is in eV, but the unit on #OFFSET isn't eV or keV"
     )
@@ -649,17 +644,17 @@ test "a header that's all in meV is borrowed, and its titles become one" with sc
     """
   added = "#FORMAT      : EMSA/MAS Spectral Data File\n#VERSION     : 1.0\n"
   fitted = header.replace("#XUNITS", "#NCOLUMNS    : 1\n#XUNITS")
-  file = file_of("{added}#TITLE       : Phonons, net\n{fitted}", "5,\n9,\n4,")
+  file = msa_of("{added}#TITLE       : Phonons, net\n{fitted}", "5,\n9,\n4,")
   command = "from-csv --required '' --header phonon.msa --set 'TITLE=Phonons, net'"
-  with_tool(() => {
+  with_samples(() => {
     write_file("phonon.msa", oxygen_msa("#TITLE       : Phonons\n#Title: second line\n{header}"))
     expect run_command(command, input: "energy,count\n40,5\n42,9\n44,4\n")
-      == CommandResult { stdout: file.replace("\n", "\r\n") }
+      == CommandResult { stdout: with_crlf(file) }
   })
 }
 
 test "--set doesn't choose between lines with different names" with scenarios {
-  with_tool(() => {
+  with_samples(() => {
     write_file("angles.msa", oxygen_msa("{oxygen_header}\n##ALPHA-1    : 3.1\n##ALPHA-2    : 4.2"))
     command = "from-csv --required '' --header angles.msa --set '##ALPHA=9'"
     expect run_command(command, input: "eV,Net\n531.9,12.5\n532.0,1031.0\n") == refused(
@@ -672,12 +667,12 @@ test "--set doesn't choose between lines with different names" with scenarios {
   })
 }
 
-fn copper_msa(header: Str) -> Text { file_of(header, "8020.0, 112\n8030.0, 968\n8040.5, 431") }
+fn copper_msa(header: Str) -> Text { msa_of(header, "8020.0, 112\n8030.0, 968\n8040.5, 431") }
 
 test "--unit refuses an XUNITS that may be another unit, which converts without it" with scenarios {
   value = each("µeV", "kilo-eV", "10 eV/channel", "Energy in eV")
   file = copper_msa("#XUNITS      : {value}\n#DATATYPE    : XY")
-  with_tool(() => {
+  with_samples(() => {
     expect run_command("to-csv --required '' --unit {each("eV", "keV")}", input: file) == refused(
       "--unit needs #XUNITS to have eV or keV alone or in brackets, but it's \"{value}\""
     )
@@ -690,7 +685,7 @@ test "--unit refuses an offset or a step that it would have to rescale, but can'
   (label, keyword, value) =
     each(("#OFFSET -eV  ", "OFFSET", "8020,0"), ("#XPERCHAN    ", "XPERCHAN", "about 10"))
   file = copper_msa("#XUNITS      : eV\n#DATATYPE    : XY\n{label}: {value}")
-  with_tool(() => {
+  with_samples(() => {
     expect run_command("to-csv --required '' --unit keV", input: file)
       == refused("#{keyword} must be a number for --unit to rescale it, but is \"{value}\"")
     expect run_command("to-csv --required '' --unit eV", input: file).exit_code == 0
@@ -715,22 +710,22 @@ const zero_loss_header = """
 
 const zero_loss_counts = "12., 9.1E+03, 88000.,\n8950.,"
 
-const zero_loss_msa: Text = file_of(zero_loss_header, zero_loss_counts).replace("\n", "\r\n")
+const zero_loss_msa: Text = with_crlf(msa_of(zero_loss_header, zero_loss_counts))
 
 test "an old Mac's file becomes CSV without its checksums" with scenarios {
   file = "\u{feff}{zero_loss_header}\n##NOTE       : holder \"B\", tilted\n#CHECKSUM    : 1\n"
     + "#SPECTRUM    : Data follow\n{zero_loss_counts}\n#ENDOFDATA   : \n#CRC32C      : 0F\n"
   rows = "##NOTE       ,\": holder \"\"B\"\", tilted\"\n#SPECTRUM    ,: Data follow\n"
     + "energy,count\n-0.50,12.\n-0.25,9.1E+03\n0.00,88000.\n0.25,8950.\n"
-  with_tool(() => {
+  with_samples(() => {
     expect run_command("to-csv", input: file.replace("\n", "\r"))
-      == CommandResult { stdout: nickel_csv(zero_loss_header, rows) }
+      == CommandResult { stdout: csv_of(zero_loss_header, rows) }
   })
 }
 
 test "a named file is refused for two neighbors that are swapped" with scenarios {
   (date, time) = ("#DATE        : 07-JAN-2027\r\n", "#TIME        : 09:30\r\n")
-  with_tool(() => {
+  with_samples(() => {
     write_file("late.msa", zero_loss_msa.replace("{date}{time}", "{time}{date}"))
     expect run_command("to-csv late.msa") == CommandResult {
       exit_code: 1,
@@ -741,7 +736,7 @@ test "a named file is refused for two neighbors that are swapped" with scenarios
 
 test "--set doesn't put a CSV's own point count right" with scenarios {
   sheet = "#NPOINTS     ,: 4\nenergy,count\n1,5\n2,6\n3,7\n"
-  with_tool(() => {
+  with_samples(() => {
     expect run_command("from-csv --required '' --set TITLE=cropped", input: sheet)
       == refused("#NPOINTS declares 4 points, but the data has 3")
   })
@@ -750,11 +745,11 @@ test "--set doesn't put a CSV's own point count right" with scenarios {
 test "pairs keep their own header's offset and step, even if they're stale" with scenarios {
   header =
     "#NPOINTS     : 3\n#NCOLUMNS    : 4.\n#DATATYPE    : Y\n#XPERCHAN    : 5\n#OFFSET      : 100"
-  sheet = nickel_csv(header, "energy,count\n0.1,5\n0.2,6\n0.30000000000000004,7\n")
+  sheet = csv_of(header, "energy,count\n0.1,5\n0.2,6\n0.30000000000000004,7\n")
   corrected = header.replace(": 4.", ": 1").replace(": Y", ": XY")
-  with_tool(() => {
+  with_samples(() => {
     expect run_command("from-csv --required ''", input: sheet) == CommandResult {
-      stdout: file_of(corrected, "0.1, 5\n0.2, 6\n0.30000000000000004, 7").replace("\n", "\r\n"),
+      stdout: with_crlf(msa_of(corrected, "0.1, 5\n0.2, 6\n0.30000000000000004, 7")),
       stderr: """
         emsa: standard input: changed #NCOLUMNS from "4." to "1" to suit the data
         emsa: standard input: changed #DATATYPE from "Y" to "XY" to suit the data
@@ -767,10 +762,10 @@ test "pairs keep their own header's offset and step, even if they're stale" with
 test "the lines that a CSV's own header lacks come after the settings" with scenarios {
   own = "#YUNITS      : counts\n#COMMENT     : falling"
   added = "#SIGNALTYPE  : ELS\n#DATATYPE    : Y\n#XPERCHAN    : -0.50\n#OFFSET      : 3e0"
-  sheet = nickel_csv(own, "3e0,5\n2.50,6\n2,7\n")
-  with_tool(() => {
+  sheet = csv_of(own, "3e0,5\n2.50,6\n2,7\n")
+  with_samples(() => {
     expect run_command("from-csv --required '' --set SIGNALTYPE=ELS", input: sheet)
-      == CommandResult { stdout: file_of("{own}\n{added}", "5,\n6,\n7,").replace("\n", "\r\n") }
+      == CommandResult { stdout: with_crlf(msa_of("{own}\n{added}", "5,\n6,\n7,")) }
   })
 }
 
@@ -786,14 +781,11 @@ test "a header that's borrowed for one point gets a step, and keeps its CHOFFSET
     #CHOFFSET    : -802
     #OFFSET      : 8030.0
     """
-  with_tool(() => {
-    write_file(
-      "pairs.msa",
-      file_of(header, "8020, 112\n8030, 968\n8045, 431").replace("\n", "\r\n"),
-    )
+  with_samples(() => {
+    write_file("pairs.msa", with_crlf(msa_of(header, "8020, 112\n8030, 968\n8045, 431")))
     expect run_command("from-csv --required '' --header pairs.msa", input: "8030.0,968\n")
       == CommandResult {
-        stdout: file_of(fitted, "968,").replace("\n", "\r\n"),
+        stdout: with_crlf(msa_of(fitted, "968,")),
         stderr: """
           emsa: standard input: changed #NPOINTS from "3." to "1" to suit the data
           emsa: standard input: changed #DATATYPE from "XY" to "Y" to suit the data
@@ -808,7 +800,7 @@ test "a rescaled CSV can borrow its old header once XUNITS is set" with scenario
   sheet = "energy (keV),count\n-0.0005,12.\n-0.00025,9.1E+03\n0,88000.\n0.00025,8950.\n"
   file =
     zero_loss_msa.replace(": eV", ": keV").replace("2.5E-01", "0.00025").replace("-0.5", "-0.0005")
-  with_tool(() => {
+  with_samples(() => {
     write_file("zero.msa", zero_loss_msa)
     expect run_command("from-csv --header zero.msa --set XUNITS=keV", input: sheet)
       == CommandResult {
@@ -823,7 +815,7 @@ test "a rescaled CSV can borrow its old header once XUNITS is set" with scenario
 }
 
 test "the input isn't overwritten with --unit either" with scenarios {
-  with_tool(() => {
+  with_samples(() => {
     write_file("zero.msa", zero_loss_msa)
     expect run_command("to-csv zero.msa --unit keV --out ./zero.msa")
       == CommandResult { exit_code: 2, stderr: "emsa: --out names the input file\n" }
