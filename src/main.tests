@@ -3,32 +3,14 @@ import server/scenarios {
   CommandResult, check_all_or_nothing, check_concurrent, read_file, run_command, start_command,
   write_file,
 }
+import ./end_to_end/fixtures {
+  counts_csv, counts_msa, csv_of, kev_rows, msa_of, net_csv, nickel_header, nickel_msa,
+  nickel_with_offset, oxygen_header, oxygen_msa, pairs_msa, refused, with_crlf, with_samples,
+  zero_loss_counts, zero_loss_header, zero_loss_msa,
+}
 
-const counts_msa: Str = embed "../samples/counts.msa"
-const counts_csv: Str = embed "../samples/counts.csv"
-const pairs_msa: Str = embed "../samples/pairs.msa"
-
-fn with_files(files: [(Str, [u8])], scene: fn()) {
+pub fn with_files(files: [(Str, [u8])], scene: fn()) {
   scenarios.run(main, autostart: false, files: files, scene)
-}
-
-fn with_samples(scene: fn()) {
-  with_files([("counts.msa", counts_msa), ("counts.csv", counts_csv)], scene)
-}
-
-fn msa_of(header: Str, data: Str) -> Text {
-  "{header}\n#SPECTRUM    : Spectral Data Starts Here\n{data}\n#ENDOFDATA   : \n"
-}
-
-fn csv_of(header: Str, rows: Str) -> Text {
-  header.lines().map(line => line.replace_first(":", ",:") + "\n").join("") + rows
-}
-
-// An EMSA/MAS file is written with these line endings.
-fn with_crlf(text: Str) -> Text { text.replace("\n", "\r\n") }
-
-fn refused(reason: Str) -> CommandResult {
-  CommandResult { exit_code: 1, stderr: "emsa: standard input: {reason}\n" }
 }
 
 test "counts alone become CSV with their energies" with scenarios {
@@ -114,27 +96,6 @@ test "an optional line that begins with the word spectrum is carried along" with
   })
 }
 
-// The three channels around nickel's peak.
-const nickel_header = """
-  #FORMAT      : EMSA/MAS Spectral Data File
-  #VERSION     : 1.0
-  #TITLE       : NiO
-  #DATE        : 06-JAN-2027
-  #TIME        : 12:00
-  #OWNER       : Lab
-  #NPOINTS     : 3.
-  #NCOLUMNS    : 1.
-  #XUNITS      : eV
-  #YUNITS      : counts
-  #DATATYPE    : Y
-  #XPERCHAN    : 10.
-  #OFFSET      : 7460.
-  """
-
-fn nickel_with_offset(lines: Str) -> Text { nickel_header.replace("#OFFSET      : 7460.", lines) }
-
-fn nickel_msa(header: Str) -> Text { msa_of(header, "12,\n5034,\n503,") }
-
 test "OFFSET VOLTAGE doesn't stand in for a missing OFFSET" with scenarios {
   with_samples(() => {
     file = nickel_msa(nickel_with_offset("#OFFSET VOLTAGE: 3"))
@@ -163,8 +124,6 @@ test "--required takes a keyword of several words, but not a unit" with scenario
     expect run_command("to-csv --required 'OFFSET eV'", input: file).exit_code == 2
   })
 }
-
-const kev_rows = "7.46,12\n7.47,5034\n7.48,503\n"
 
 test "a column in keV is refused under a header in eV" with scenarios {
   with_samples(() => {
@@ -242,8 +201,6 @@ test "--set supplies a missing keyword, and isn't reported" with scenarios {
       == CommandResult { stdout: counts_msa.replace("120.0", "200") }
   })
 }
-
-const net_csv = "keV,Net\n7.46,266.5\n7.47,736.0\n7.48,250.5\n"
 
 test "settings alone can give two columns a whole header, but no owner is made up" with scenarios {
   header = """
@@ -493,119 +450,6 @@ test "--header exits with 2 for a missing file, for -, and for to-csv" with scen
   })
 }
 
-const loss_header = """
-  #FORMAT      : EMSA/MAS Spectral Data File
-  #VERSION     : 1.0
-  #TITLE       : Nickel K
-  #DATE        : 06-JAN-2027
-  #TIME        : 09:30
-  #OWNER       : lab
-  #NPOINTS     : 4.
-  #NCOLUMNS    : 2.
-  #XUNITS      : Energy Loss (eV)
-  #YUNITS      : counts per eV
-  #DATATYPE    : Y
-  #XPERCHAN    : 2.50
-  #OFFSET      : 995.0
-  #CHOFFSET    : -398
-  #BEAMKV   -kV: 120.0
-  """
-
-test "--unit rescales counts alone, and nothing is reported" with scenarios {
-  header = loss_header.replace("(eV)", "(keV)").replace("2.50", "0.0025").replace("995.0", "0.995")
-  rows = "energy (keV),count\n0.995,4066.\n0.9975,3996.\n1,1.204E+03\n1.0025,0.50\n"
-  with_samples(() => {
-    write_file("nickel.msa", msa_of(loss_header, "4066., 3996.,\n1.204E+03, 0.50,"))
-    expect run_command("to-csv nickel.msa --unit keV")
-      == CommandResult { stdout: csv_of(header, rows) }
-  })
-}
-
-test "--unit rescales pairs without rounding, in any case" with scenarios {
-  header = """
-    #NPOINTS     : 5
-    #XUNITS      : KEV
-    #DATATYPE    : XY
-    #XPERCHAN    : varies
-    #OFFSET      :-4.65E-01
-    """
-  file = msa_of(header, "-.465, 3\n-0.0, 12\n+0.30000000000000004, 7.\n7.46, 968\n1.5E+01, 0")
-  rows = "energy (eV),count\n-465,3\n0,12\n300.00000000000004,7.\n7460,968\n15000,0\n"
-  sheet = csv_of(header.replace("KEV", "eV").replace("-4.65E-01", " -465"), rows)
-  with_samples(() => {
-    expect run_command("to-csv --required '' --unit EV", input: file)
-      == CommandResult { stdout: sheet }
-  })
-}
-
-test "--unit changes nothing in a file that's already in the unit" with scenarios {
-  header = "#XUNITS      : kev\n#DATATYPE    : Y\n#XPERCHAN    : 1.0E-02\n#OFFSET      : 7.460"
-  with_samples(() => {
-    expect run_command("to-csv --required '' --unit keV", input: msa_of(header, "5, 9,"))
-      == CommandResult { stdout: csv_of(header, "energy,count\n7.460,5\n7.470,9\n") }
-  })
-}
-
-test "--unit refuses a file whose XUNITS states neither unit, or is missing" with scenarios {
-  file = msa_of("{each("#XUNITS      : nm\n", "")}#DATATYPE    : XY", "380, 5\n381, 9")
-  with_samples(() => {
-    expect run_command("to-csv --required '' --unit eV", input: file)
-      == refused("--unit needs an #XUNITS value that states eV or keV")
-  })
-}
-
-test "--unit doesn't put mixed units right" with scenarios {
-  file = nickel_msa(nickel_with_offset("#OFFSET (keV): 7.46"))
-  with_samples(() => {
-    expect run_command("to-csv --unit {each("eV", "keV")}", input: file)
-      == refused("energy units disagree: #XUNITS is in eV, but #OFFSET is in keV")
-  })
-}
-
-test "--unit exits with 2 for any other unit, and for from-csv" with scenarios {
-  with_samples(() => {
-    wrong = run_command("to-csv counts.msa --unit {each("meV", "''", "'eV '", "'(keV)'")}")
-    expect wrong.exit_code == 2 and wrong.stdout == "" and wrong.stderr.starts_with("emsa: --unit")
-    backwards = run_command("from-csv counts.csv --unit eV")
-    expect backwards.exit_code == 2 and backwards.stdout == ""
-  })
-}
-
-const oxygen_header = """
-  #NPOINTS     : 3
-  #XUNITS      : eV
-  #DATATYPE    : Y
-  #XPERCHAN    : 0.1
-  #OFFSET      : 531.8
-  """
-
-fn oxygen_msa(header: Str) -> Text { msa_of(header, "4066., 3996., 5015.,") }
-
-const oxygen_kev_rows = "energy (keV),count\n0.5318,4066.\n0.5319,3996.\n0.532,5015.\n"
-
-test "a rescaled CSV names its unit in the row of names" with scenarios {
-  header = oxygen_header
-    .replace(": eV", ": Energy [eV]")
-    .replace("#XPERCHAN    ", "#XPERCHAN -eV/ch")
-    .replace("#OFFSET      ", "#OFFSET -    ")
-  rescaled = header.replace("eV", "keV").replace("0.1", "0.0001").replace("531.8", "0.5318")
-  with_samples(() => {
-    expect run_command("to-csv --required '' --unit KEV", input: oxygen_msa(header))
-      == CommandResult { stdout: csv_of(rescaled, oxygen_kev_rows) }
-  })
-}
-
-test "a rescaled CSV doesn't take back its old unit with its old header" with scenarios {
-  with_samples(() => {
-    sheet = run_command("to-csv counts.msa --unit keV").stdout
-    rows = sheet.lines().filter(row => not row.starts_with("#")).join("\n")
-    expect run_command("from-csv --header counts.msa", input: rows)
-      == refused("energy units disagree: #XUNITS is in eV, but the energy column is in keV")
-    expect run_command("from-csv --header counts.msa --set XUNITS=keV", input: rows).stdout
-      == counts_msa.replace(": eV", ": keV").replace("0.1", "0.0001").replace("531.8", "0.5318")
-  })
-}
-
 test "a step or an offset in another unit isn't read as eV" with scenarios {
   with_samples(() => {
     milli = oxygen_msa(oxygen_header.replace("#XPERCHAN    : 0.1", "#XPERCHAN -meV: 100"))
@@ -666,51 +510,6 @@ test "--set doesn't choose between lines with different names" with scenarios {
       == refused(`can't set #TIME, since its lines have different names: "#TIME" and "#TIME-ZONE"`)
   })
 }
-
-fn copper_msa(header: Str) -> Text { msa_of(header, "8020.0, 112\n8030.0, 968\n8040.5, 431") }
-
-test "--unit refuses an XUNITS that may be another unit, which converts without it" with scenarios {
-  value = each("µeV", "kilo-eV", "10 eV/channel", "Energy in eV")
-  file = copper_msa("#XUNITS      : {value}\n#DATATYPE    : XY")
-  with_samples(() => {
-    expect run_command("to-csv --required '' --unit {each("eV", "keV")}", input: file) == refused(
-      "--unit needs #XUNITS to have eV or keV alone or in brackets, but it's \"{value}\""
-    )
-    expect run_command("to-csv --required ''", input: file).stdout
-      .ends_with("energy,count\n8020.0,112\n8030.0,968\n8040.5,431\n")
-  })
-}
-
-test "--unit refuses an offset or a step that it would have to rescale, but can't" with scenarios {
-  (label, keyword, value) =
-    each(("#OFFSET -eV  ", "OFFSET", "8020,0"), ("#XPERCHAN    ", "XPERCHAN", "about 10"))
-  file = copper_msa("#XUNITS      : eV\n#DATATYPE    : XY\n{label}: {value}")
-  with_samples(() => {
-    expect run_command("to-csv --required '' --unit keV", input: file)
-      == refused("#{keyword} must be a number for --unit to rescale it, but is \"{value}\"")
-    expect run_command("to-csv --required '' --unit eV", input: file).exit_code == 0
-  })
-}
-
-const zero_loss_header = """
-  #FORMAT      : EMSA/MAS Spectral Data File
-  #VERSION     : 1.0
-  #TITLE       : Zero loss
-  #DATE        : 07-JAN-2027
-  #TIME        : 09:30
-  #OWNER       : lab
-  #NPOINTS     : 4.
-  #NCOLUMNS    : 3.
-  #XUNITS      : eV
-  #YUNITS      : counts
-  #DATATYPE    : Y
-  #XPERCHAN    : 2.5E-01
-  #OFFSET      : -0.5
-  """
-
-const zero_loss_counts = "12., 9.1E+03, 88000.,\n8950.,"
-
-const zero_loss_msa: Text = with_crlf(msa_of(zero_loss_header, zero_loss_counts))
 
 test "an old Mac's file becomes CSV without its checksums" with scenarios {
   file = "\u{feff}{zero_loss_header}\n##NOTE       : holder \"B\", tilted\n#CHECKSUM    : 1\n"
@@ -790,24 +589,6 @@ test "a header that's borrowed for one point gets a step, and keeps its CHOFFSET
           emsa: standard input: changed #NPOINTS from "3." to "1" to suit the data
           emsa: standard input: changed #DATATYPE from "XY" to "Y" to suit the data
           emsa: standard input: changed #XPERCHAN from "varies" to "1" to suit the data
-
-          """,
-      }
-  })
-}
-
-test "a rescaled CSV can borrow its old header once XUNITS is set" with scenarios {
-  sheet = "energy (keV),count\n-0.0005,12.\n-0.00025,9.1E+03\n0,88000.\n0.00025,8950.\n"
-  file =
-    zero_loss_msa.replace(": eV", ": keV").replace("2.5E-01", "0.00025").replace("-0.5", "-0.0005")
-  with_samples(() => {
-    write_file("zero.msa", zero_loss_msa)
-    expect run_command("from-csv --header zero.msa --set XUNITS=keV", input: sheet)
-      == CommandResult {
-        stdout: file,
-        stderr: """
-          emsa: standard input: changed #XPERCHAN from "2.5E-01" to "0.00025" to suit the data
-          emsa: standard input: changed #OFFSET from "-0.5" to "-0.0005" to suit the data
 
           """,
       }
