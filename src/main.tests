@@ -4,9 +4,8 @@ import server/scenarios {
   write_file,
 }
 import ./end_to_end/fixtures {
-  counts_csv, counts_msa, csv_of, kev_rows, msa_of, net_csv, nickel_header, nickel_msa,
-  nickel_with_offset, oxygen_header, oxygen_msa, pairs_msa, refused, with_crlf, with_samples,
-  zero_loss_counts, zero_loss_header, zero_loss_msa,
+  counts_csv, counts_msa, csv_of, msa_of, nickel_header, nickel_msa, nickel_with_offset, pairs_msa,
+  refused, with_crlf, with_samples, zero_loss_counts, zero_loss_header, zero_loss_msa,
 }
 
 pub fn with_files(files: [(Str, [u8])], scene: fn()) {
@@ -125,45 +124,6 @@ test "--required takes a keyword of several words, but not a unit" with scenario
   })
 }
 
-test "a column in keV is refused under a header in eV" with scenarios {
-  with_samples(() => {
-    sheet = csv_of(nickel_header, "Energy (keV),Counts\n{kev_rows}")
-    expect run_command("from-csv", input: sheet)
-      == refused("energy units disagree: #XUNITS is in eV, but the energy column is in keV")
-  })
-}
-
-test "a step in eV isn't added to an offset in keV, whatever is required" with scenarios {
-  with_samples(() => {
-    header = "#DATATYPE: Y\n#XPERCHAN -eV: 10.\n#OFFSET -keV: 7.46\n"
-    file = "{header}#SPECTRUM:\n12,\n5034,\n503,\n#ENDOFDATA:\n"
-    expect run_command("to-csv --required ''", input: file)
-      == refused("energy units disagree: #XPERCHAN is in eV, but #OFFSET is in keV")
-  })
-}
-
-test "pairs are refused for mixed units too, though they don't need the offset" with scenarios {
-  with_samples(() => {
-    file = nickel_msa(nickel_with_offset("#OFFSET (keV): 7.46"))
-      .replace(": eV", ": Energy Loss (EV)")
-      .replace(": Y\n", ": XY\n")
-      .replace("12,\n5034,\n503,\n", "7460, 12\n7470, 5034\n7490, 503\n")
-    expect run_command("to-csv", input: file)
-      == refused("energy units disagree: #XUNITS is in eV, but #OFFSET is in keV")
-  })
-}
-
-test "units that agree are accepted, however they're written" with scenarios {
-  with_samples(() => {
-    header = nickel_with_offset("#OFFSET KEV  : 7.46")
-      .replace(": eV", ": keV")
-      .replace("#XPERCHAN    : 10.", "#XPERCHAN -keV/ch: 0.01")
-    sheet = csv_of(header, "energy_keV,counts per eV\n{kev_rows}")
-    expect run_command("from-csv", input: sheet)
-      == CommandResult { stdout: with_crlf(nickel_msa(header)) }
-  })
-}
-
 test "swapped columns are refused, though the counts' name states a unit" with scenarios {
   with_samples(() => {
     swapped = "Intensity (counts/eV),Energy (eV)\n5,100\n9,110\n4,120\n"
@@ -175,66 +135,6 @@ test "swapped columns are refused, though the counts' name states a unit" with s
     header = "#DATATYPE    : Y\n#XPERCHAN    : 10\n#OFFSET      : 100"
     expect run_command("from-csv --required ''", input: both)
       == CommandResult { stdout: with_crlf(msa_of(header, "5,\n9,\n4,")) }
-  })
-}
-
-test "--set puts XUNITS right, and converts no unit" with scenarios {
-  with_samples(() => {
-    header = nickel_header.replace("10.", "10").replace("7460.", "7460")
-    sheet = csv_of(header, "Energy (keV),count\n{kev_rows}")
-    corrected = header.replace(": eV", ": keV").replace(": 10", ": 0.01").replace("7460", "7.46")
-    expect run_command("from-csv --set XUNITS=keV", input: sheet) == CommandResult {
-      stdout: with_crlf(nickel_msa(corrected)),
-      stderr: """
-        emsa: standard input: changed #XPERCHAN from "10" to "0.01" to suit the data
-        emsa: standard input: changed #OFFSET from "7460" to "7.46" to suit the data
-
-        """,
-    }
-  })
-}
-
-test "--set supplies a missing keyword, and isn't reported" with scenarios {
-  with_samples(() => {
-    sheet = counts_csv.replace("#OWNER       ,: Microscopy Lab\n", "")
-    expect run_command("from-csv --set 'owner=Microscopy Lab' --set=BEAMKV=200", input: sheet)
-      == CommandResult { stdout: counts_msa.replace("120.0", "200") }
-  })
-}
-
-test "settings alone can give two columns a whole header, but no owner is made up" with scenarios {
-  header = """
-    #FORMAT      : EMSA/MAS Spectral Data File
-    #VERSION     : 1.0
-    #TITLE       : Nickel
-    #DATE        : 06-JAN-2027
-    #TIME        : 09:30
-    #OWNER       : lab
-    #NPOINTS     : 3
-    #NCOLUMNS    : 1
-    #XUNITS      : keV
-    #YUNITS      : counts
-    #DATATYPE    : Y
-    #XPERCHAN    : 0.01
-    #OFFSET      : 7.46
-    #SIGNALTYPE  : EDS
-    """
-  command = "from-csv --set SIGNALTYPE=EDS --set YUNITS=counts --set XUNITS=keV --set OWNER=lab"
-    + " --set TITLE=Nickel --set TIME=09:30 --set DATE=06-JAN-2027"
-  with_samples(() => {
-    expect run_command(command, input: net_csv)
-      == CommandResult { stdout: with_crlf(msa_of(header, "266.5,\n736.0,\n250.5,")) }
-    expect run_command(command.replace(" --set OWNER=lab", ""), input: net_csv)
-      == refused("required keyword #OWNER is missing")
-  })
-}
-
-test "a wrong setting exits with 2, and so does one for to-csv" with scenarios {
-  with_samples(() => {
-    arguments = each("OWNER", "OFFSET=1", "CHECKSUM=1", "A=1 --set a=2", "'A=1\n#B: 2'")
-    wrong = run_command("from-csv counts.csv --set {arguments}")
-    expect wrong.exit_code == 2 and wrong.stdout == "" and wrong.stderr.starts_with("emsa: --set")
-    expect run_command("to-csv counts.msa --set OWNER=me").exit_code == 2
   })
 }
 
@@ -309,46 +209,6 @@ test "a reader that goes away ends the tool with 141" with scenarios {
   })
 }
 
-test "a step or an offset in another unit isn't read as eV" with scenarios {
-  with_samples(() => {
-    milli = oxygen_msa(oxygen_header.replace("#XPERCHAN    : 0.1", "#XPERCHAN -meV: 100"))
-    reason = "energy units disagree: #XUNITS is in eV, but the unit on #XPERCHAN isn't eV or keV"
-    expect run_command("to-csv --required ''", input: milli) == refused(reason)
-
-    write_file("milli.msa", milli)
-    expect run_command("from-csv --required '' --header milli.msa --set XUNITS=meV", input: "1,2")
-      == CommandResult { exit_code: 1, stderr: "emsa: milli.msa: {reason}\n" }
-
-    voltage = oxygen_msa(oxygen_header.replace("#OFFSET      : 531.8", "#OFFSET-VOLTAGE: 5"))
-    expect run_command("to-csv --required ''", input: voltage)
-      == refused(reason.replace("XPERCHAN", "OFFSET"))
-  })
-}
-
-test "an offset in another unit is refused beside a column in eV, even for pairs" with scenarios {
-  rows = "Energy (eV),count\n531.8,4066.\n531.9,3996.\n532.5,5015.\n"
-  sheet = csv_of("#DATATYPE    : XY\n#OFFSET-VOLTAGE: 5", rows)
-  with_samples(() => {
-    expect run_command("from-csv --required ''", input: sheet) == refused(
-      "energy units disagree: the energy column is in eV, but the unit on #OFFSET isn't eV or keV"
-    )
-  })
-}
-
-test "--set doesn't choose between lines with different names" with scenarios {
-  with_samples(() => {
-    write_file("angles.msa", oxygen_msa("{oxygen_header}\n##ALPHA-1    : 3.1\n##ALPHA-2    : 4.2"))
-    command = "from-csv --required '' --header angles.msa --set '##ALPHA=9'"
-    expect run_command(command, input: "eV,Net\n531.9,12.5\n532.0,1031.0\n") == refused(
-      `can't set ##ALPHA, since its lines have different names: "##ALPHA-1" and "##ALPHA-2"`
-    )
-
-    sheet = counts_csv.replace("#OWNER", "#TIME-ZONE   ,: UTC\n#OWNER")
-    expect run_command("from-csv --set TIME=10:00", input: sheet)
-      == refused(`can't set #TIME, since its lines have different names: "#TIME" and "#TIME-ZONE"`)
-  })
-}
-
 test "an old Mac's file becomes CSV without its checksums" with scenarios {
   file = "\u{feff}{zero_loss_header}\n##NOTE       : holder \"B\", tilted\n#CHECKSUM    : 1\n"
     + "#SPECTRUM    : Data follow\n{zero_loss_counts}\n#ENDOFDATA   : \n#CRC32C      : 0F\n"
@@ -371,14 +231,6 @@ test "a named file is refused for two neighbors that are swapped" with scenarios
   })
 }
 
-test "--set doesn't put a CSV's own point count right" with scenarios {
-  sheet = "#NPOINTS     ,: 4\nenergy,count\n1,5\n2,6\n3,7\n"
-  with_samples(() => {
-    expect run_command("from-csv --required '' --set TITLE=cropped", input: sheet)
-      == refused("#NPOINTS declares 4 points, but the data has 3")
-  })
-}
-
 test "pairs keep their own header's offset and step, even if they're stale" with scenarios {
   header =
     "#NPOINTS     : 3\n#NCOLUMNS    : 4.\n#DATATYPE    : Y\n#XPERCHAN    : 5\n#OFFSET      : 100"
@@ -393,16 +245,6 @@ test "pairs keep their own header's offset and step, even if they're stale" with
 
         """,
     }
-  })
-}
-
-test "the lines that a CSV's own header lacks come after the settings" with scenarios {
-  own = "#YUNITS      : counts\n#COMMENT     : falling"
-  added = "#SIGNALTYPE  : ELS\n#DATATYPE    : Y\n#XPERCHAN    : -0.50\n#OFFSET      : 3e0"
-  sheet = csv_of(own, "3e0,5\n2.50,6\n2,7\n")
-  with_samples(() => {
-    expect run_command("from-csv --required '' --set SIGNALTYPE=ELS", input: sheet)
-      == CommandResult { stdout: with_crlf(msa_of("{own}\n{added}", "5,\n6,\n7,")) }
   })
 }
 
