@@ -1,4 +1,5 @@
 import ./convert
+import ./header as headers
 import ./refusal { Refusal }
 
 // Takes rows and settings that are separated by |, and returns the header's lines in the same way.
@@ -7,7 +8,7 @@ fn header_with(rows: Str, arguments: Str, list: Str) -> Text {
   read = sheet.parse(rows.replace("|", "\n"))
   required = Required.parse(list)
   (amended, _) = spectrum_of(read, none, settings, required) catch e { return e.message() }
-  amended.header.entries.map(entry => entry.line()).join("|")
+  headers.joined(amended.header)
 }
 
 test "the first line keeps its name, unit and place, and later ones are dropped" {

@@ -3,9 +3,9 @@ import system
 import ./number { Spelling, shortest_text }
 import ./refusal { Refusal }
 
-fn to_csv(input: [u8]) -> List<u8> { run(:to_csv, input, Required.parse("")).bytes }
+fn to_csv(input: [u8]) -> List<u8> { run(:to_csv, input, Required.nothing()).bytes }
 
-fn from_csv(input: [u8]) -> List<u8> { run(:from_csv, input, Required.parse("")).bytes }
+fn from_csv(input: [u8]) -> List<u8> { run(:from_csv, input, Required.nothing()).bytes }
 
 // With so few gaps to choose from, even and nearly even spacings both come up often.
 table Gap   | hundredths: Int {
@@ -153,7 +153,7 @@ test "a micro sign stays in its own encoding" {
 }
 
 fn amended(input: [u8], argument: Text) -> List<u8> {
-  run_amended(input, none, setting.parse_all([argument]), Required.parse("")).bytes
+  run_amended(input, none, setting.parse_all([argument]), Required.nothing()).bytes
 }
 
 test "a setting has to be ASCII just if the header's file isn't UTF-8" {
@@ -259,8 +259,8 @@ test "a damaged file is refused, or else its points survive a round trip" (
   if new_byte is some(byte) { file[at] = byte } else { _ = file.remove(at) }
   sheet = to_csv(file) catch Refusal(_) { return }
 
-  before = emsa.read(decode(file).0, Required.parse("")).points
-  after = emsa.read(decode(from_csv(sheet)).0, Required.parse("")).points
+  before = emsa.read(decode(file).0, Required.nothing()).points
+  after = emsa.read(decode(from_csv(sheet)).0, Required.nothing()).points
   expect after.size == before.size
   for index, point in before {
     expect after[index].energy.has_value_of(point.energy) and after[index].count == point.count
@@ -273,7 +273,7 @@ test "the most extreme energies come back, in either layout" {
   file = from_csv(sheet)
   expect file.contains(": XY\r\n") == energies.ends_with("2e999")
 
-  points = emsa.read(decode(file).0, Required.parse("")).points
+  points = emsa.read(decode(file).0, Required.nothing()).points
   expect points.size == energies.words().count()
   for at, energy in energies.words() {
     expect points[at].energy.has_value_of(number.of(energy)) and points[at].count.text == "1e-999"
@@ -378,7 +378,7 @@ test "a file is refused just when its units are mixed, and otherwise comes back"
 // `stated` has each place in the input, and the unit that it states.
 fn expect_units_checked(direction: Direction, input: Str, stated: [(Str, Str)]) {
   is_mixed = Set.of(stated.map(place => Text(place.1)).filter(unit => unit != "")).size > 1
-  written = run(direction, input, Required.parse("")) catch Refusal(refusal) {
+  written = run(direction, input, Required.nothing()) catch Refusal(refusal) {
     expect is_mixed
     (first, some(second)) = refusal.message().cut(',') else panic("the reason has one place")
     if second.contains("the unit on") {

@@ -12,8 +12,7 @@ const counts_only = """
 
 // Returns the points, or the reason for refusing the file.
 fn outcome(text: Str) -> Text {
-  nothing = Required.parse("")
-  found = read(text, nothing) catch e { return e.message() }
+  found = read(text, Required.nothing()) catch e { return e.message() }
   found.points.map(point => "{point.energy.text}={point.count.text}").join(" ")
 }
 

@@ -16,7 +16,7 @@ test stated_in {
 }
 
 fn verdict(lines: Str, column_name: Str) -> Text {
-  check(headers.of(lines.split('|').list()), column_name) catch e {
+  check(headers.of(lines), column_name) catch e {
     return e.message().trim_prefix("energy units disagree: ")
   }
 
@@ -49,7 +49,7 @@ test restated {
   "", :ev                    => ""
 }
 
-fn unit_of(lines: Str) -> Unit? { of_energies(headers.of(lines.split('|').list())) }
+fn unit_of(lines: Str) -> Unit? { of_energies(headers.of(lines)) }
 
 test unit_of {
   "#xunits: Energy Loss (EV)"             => :ev

@@ -1,12 +1,16 @@
-// Reads header lines that a test knows to be well formed.
-pub fn of(lines: [Str]) -> Header {
+// Reads header lines that are separated by |, and that a test knows to be well formed.
+pub fn of(lines: Str) -> Header {
   var header = Header.new()
-  for line in lines {
+  if lines.is_empty() { return header }
+  for line in lines.split('|') {
     header.add_as_read(Entry.parse(line) else panic("a test's line is malformed"))
   }
 
   header
 }
+
+// Returns the lines before SPECTRUM, as `of` takes them.
+pub fn joined(header: Header) -> Text { header.entries.map(entry => entry.line()).join("|") }
 
 fn keyword_in(line: Str) -> Text? { Entry.parse(line)?.keyword }
 
@@ -62,14 +66,14 @@ test "a line is kept as it was written" {
 }
 
 test "checksums are left out, and the lines around the data come last" {
-  header = of(["#SPECTRUM : go", "#B : 1", "#CHECKSUM : 9", "#A : 2", "#crc32c : 0F", "#B : 3"])
+  header = of("#SPECTRUM : go|#B : 1|#CHECKSUM : 9|#A : 2|#crc32c : 0F|#B : 3")
   expect header.keywords() == ["B", "A", "B", "SPECTRUM", "ENDOFDATA"]
   expect header.data_start.line() == "#SPECTRUM : go"
   expect header.data_end.line() == "#ENDOFDATA   : "
 }
 
 test "a value is looked up only if there's no doubt about it" {
-  header = of(["#OFFSET -eV:  1.5 ", "##OFFSET : 2", "#NPOINTS : 3", "#NPOINTS : 4"])
+  header = of("#OFFSET -eV:  1.5 |##OFFSET : 2|#NPOINTS : 3|#NPOINTS : 4")
   expect header.need("OFFSET") == "1.5"
   expect header.get("XPERCHAN") is none
   expect header.need("XPERCHAN") fails :missing_keywords(["XPERCHAN"])

@@ -35,7 +35,7 @@ test "the user's list is read like a header's keywords" {
   expect Required.parse("FORMAT, #title ,##Stage").keywords == ["FORMAT", "TITLE", "#STAGE"]
   expect Required.parse("TIME, time zone ,A B").keywords == ["TIME", "TIME ZONE", "A B"]
   expect Required.parse("checksum type").keywords == ["CHECKSUM TYPE"]
-  expect Required.parse("").keywords.is_empty()
+  expect Required.parse("").keywords.is_empty() and Required.nothing().keywords.is_empty()
   expect Required.parse("A,b,#a") fails :repeated
   expect Required.parse("A,checksum") fails :checksum
   expect Required.parse(each("A,,B", "A,", "#", "# A", "BEAMKV-kV", "A:")) fails :not_a_keyword

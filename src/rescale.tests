@@ -2,11 +2,9 @@ import ./header as headers
 
 // Takes header lines that are separated by |, and returns them in the same way.
 fn lines_in(lines: Str, unit: Unit) -> Text {
-  (rescaled, _) = in_unit(Spectrum(headers.of(lines.split('|').list()), []), unit) catch e {
-    return e.message()
-  }
+  (rescaled, _) = in_unit(Spectrum(headers.of(lines), []), unit) catch e { return e.message() }
 
-  rescaled.header.entries.map(entry => entry.line()).join("|")
+  headers.joined(rescaled.header)
 }
 
 test "OFFSET and XPERCHAN are rescaled, and no other value is" {
@@ -57,7 +55,7 @@ test "the energies are rescaled, and the counts keep their spelling" {
     count: number.of(count),
   })
 
-  (rescaled, _) = in_unit(Spectrum(headers.of(["#XUNITS: eV"]), points), :kev)
+  (rescaled, _) = in_unit(Spectrum(headers.of("#XUNITS: eV"), points), :kev)
   expect rescaled.points.map(point => "{point.energy.text},{point.count.text}")
     == ["8.02,1.204E+03", "0,+0.50"]
 }

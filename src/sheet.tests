@@ -1,7 +1,6 @@
 // Returns the CSV as we would write it, or the reason for refusing it.
 fn rewritten(text: Str) -> Text {
-  nothing = Required.parse("")
-  write(read(text, nothing) catch e { return e.message() })
+  write(read(text, Required.nothing()) catch e { return e.message() })
 }
 
 test "what we write reads back the same" {
@@ -44,7 +43,7 @@ test rewritten {
 
 test "only the header and the column names may be words" {
   text = each("1,energy", "1o,2", "1,2\nenergy,count", "1,2\n#A,: b", "\"1,5\",2")
-  expect read(text, Required.parse("")) fails :bad_line(_, :not_a_number(_))
+  expect read(text, Required.nothing()) fails :bad_line(_, :not_a_number(_))
 }
 
 test "the columns may have any names, if the first is for energies" {
@@ -54,13 +53,13 @@ test "the columns may have any names, if the first is for energies" {
 
 test "other words aren't taken for the columns' names" {
   names = each("channel,counts", "meV,counts", "keVs,n", "(keV),n", "1 eV,n", "keV,5", "energy,µ")
-  expect read("{names}\n1,2", Required.parse("")) fails :bad_line(1, :not_a_number(_))
+  expect read("{names}\n1,2", Required.nothing()) fails :bad_line(1, :not_a_number(_))
 }
 
 test "columns are swapped if only the second name starts with energy" {
   first = each("count", "counts per eV", "keV", "Net energy (eV)")
   second = each("energy", " ENERGY (eV)", "Energyloss")
-  expect read("{each("", "#A,: b")}\n{first},{second}\n1,2", Required.parse("")) fails :bad_line(
+  expect read("{each("", "#A,: b")}\n{first},{second}\n1,2", Required.nothing()) fails :bad_line(
     2,
     :swapped_columns(_),
   )
