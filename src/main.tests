@@ -4,9 +4,7 @@ import server/scenarios {
   CommandResult, check_all_or_nothing, check_concurrent, read_file, run_command, start_command,
   write_file,
 }
-import ./end_to_end/fixtures {
-  counts_csv, counts_msa, pairs_msa, refused, with_samples, zero_loss_msa,
-}
+import ./end_to_end/fixtures { counts_csv, counts_msa, pairs_msa, with_samples, zero_loss_msa }
 
 pub fn with_files(files: [(Str, [u8])], scene: fn()) {
   scenarios.run(main, autostart: false, files: files, scene)
@@ -69,5 +67,21 @@ test "a reader that goes away ends the tool with 141" with scenarios {
     process = start_command("to-csv counts.msa")
     process.close_output()
     expect process.wait_for_exit(1m) == 141
+  })
+}
+
+// Each command line has two faults.
+test "the options are checked first, then the files, and then what's in them" with scenarios {
+  (command, first_fault) = each(
+    ("to-csv --required A,A --unit nm", "--unit takes eV or keV"),
+    ("from-csv --set A --required A,A", "--required lists a keyword twice"),
+    ("from-csv --header x --set A", "--set takes KEYWORD=VALUE"),
+    ("from-csv x --header counts.msa -o counts.msa", "--out names the --header file"),
+    ("from-csv x --header counts.csv", "can't read \"x\""),
+    ("from-csv counts.msa --header counts.csv -o counts.msa", "--out names the input file"),
+    ("from-csv counts.msa --header counts.csv", "counts.csv: required keyword #SPECTRUM"),
+  )
+  with_samples(() => {
+    expect run_command(command).stderr.starts_with("emsa: {first_fault}")
   })
 }
