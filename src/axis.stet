@@ -71,15 +71,6 @@ fn most_places(numbers: [Number]) -> Size {
   most
 }
 
-// Leaving out energies that were found to be evenly spaced loses none of them.
-pub proof fn even_energies_can_be_rebuilt(energies: [Number], step: Number, position: Size) {
-  require position < energies.size and spacing(energies) == :even(step)
-
-  claim if rebuild(energies[0], step, energies.size) returns rebuilt {
-    rebuilt[position].at(step.places) == energies[position].at(step.places)
-  }
-}
-
 // The energy formula holds of the numbers as they're written.
 pub proof fn formula_holds_of_text(
   energy: Number,

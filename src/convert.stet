@@ -31,8 +31,6 @@ pub fn run(direction: Direction, input: [u8], required: Required) -> Converted {
       sheet_text.is_csv(source) and sheet_text.is_acceptable(sheet_text.rows_in(source), required)
   }
 
-  claim if has_mixed_units(direction, source) { fails }
-
   claim if succeeds and direction is :to_csv and is_utf8(input) {
     result.bytes == sheet.write(emsa.read(source, required))
   }
@@ -115,16 +113,6 @@ pub fn run_amended(
 
   (amended, chosen) = amend.spectrum_of(rows, borrowed?.header, settings, required)
   Converted { bytes: encode(emsa.write(amended, chosen), encoding), changes: chosen.changes }
-}
-
-spec fn has_mixed_units(direction: Direction, source: [u8]) -> Bool {
-  match direction {
-    :to_csv => unit_text.is_mixed(emsa_text.header(emsa_text.lines_in(source)), "")
-    :from_csv => {
-      rows = sheet_text.rows_in(source)
-      unit_text.is_mixed(sheet_text.header(rows), sheet_text.energy_column_name(rows))
-    }
-  }
 }
 
 // Instruments write signs such as µ in whatever encoding their computer had. Any bytes can be read

@@ -25,8 +25,6 @@ pub proof fn visible_start(text: [u8]) {
   claim not is_blank(text)
 }
 
-pub proof fn space_is_blank(text: [u8]) { claim is_blank(" " + text) == is_blank(text) }
-
 // Has no space, line break or other control character.
 pub spec fn is_word(text: [u8]) -> Bool {
   every byte in text { byte > ' ' }

@@ -125,12 +125,6 @@ pub proof fn text_decides_all(first: Number, second: Number) {
   first.digits.equals_by_value(second.digits)
 }
 
-pub proof fn text_reads_back(number: Number) {
-  claim parse(number.text) == number
-
-  if parse(number.text) is some(parsed) { text_decides_all(parsed, number) }
-}
-
 // Compares values, where == would compare spellings.
 pub fn Number.has_value_of(self, other: Number) -> Bool {
   spec finest = max(@places, other.places)

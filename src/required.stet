@@ -94,6 +94,8 @@ pub fn Required.check_order(self, found: [Text]) {
   }
 }
 
+// Nothing calls this, but no other claim says that optional lines may go anywhere among the
+// required ones. It checks `is_met_by`, which the other claims take on trust.
 pub proof fn Required.ignores_others(self, found: [[u8]], at: Int, others: [[u8]]) {
   require 0 <= at <= found.size, @is_met_by(found), every other in others { not found.has(other) }
   claim @is_met_by(found[..at] + others + found[at..])
