@@ -37,9 +37,9 @@ test "each value that's replaced is reported" {
 // Leaves out FORMAT and VERSION, and the padding.
 fn fitted(lines: Str, energies: Str) -> Text {
   layout = fit(headers.of(lines), points_at(energies), Required.standard())
-  headers.joined(layout.header)
-    .replace(" ", "")
-    .trim_prefix("#FORMAT:EMSA/MASSpectralDataFile|#VERSION:1.0|")
+  squeezed = headers.joined(layout.header).replace(" ", "")
+  squeezed.strip_prefix("#FORMAT:EMSA/MASSpectralDataFile|#VERSION:1.0|")
+    else panic("FORMAT and VERSION come first")
 }
 
 test fitted {
