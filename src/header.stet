@@ -96,6 +96,8 @@ pub spec fn Entry.has_bare_label(self) -> Bool {
   @label == "#" + @keyword + repeated_byte(' ', label_width - ("#" + @keyword.bytes).char_count())
 }
 
+// Makes a line for one of the program's own keywords. They're plain, so it's proved to be well
+// formed and to have no unit, and it needn't be parsed.
 fn Entry.standard(keyword: Str, value: Str) -> Entry {
   proved require is_plain(keyword), is_one_line(value)
 
@@ -104,13 +106,16 @@ fn Entry.standard(keyword: Str, value: Str) -> Entry {
     label_width - ("#" + keyword.bytes).char_count(),
     " " + value.bytes,
   )
-  Entry { keyword, label: "#{keyword}".pad_end(label_width), rest: " {value}" }
+  Entry { keyword, label: padded_label(keyword), rest: " {value}" }
 }
 
-// Like `standard`, for any keyword. Returns none unless the two make a header line.
+// Makes the same line for a keyword that the user gave. That could be any text, so the line has to
+// be parsed, and this returns none unless it's a header line.
 pub fn Entry.padded(keyword: Str, value: Str) -> Entry? {
-  Entry.parse("#{keyword}".pad_end(label_width) + ": {value}")
+  Entry.parse("{padded_label(keyword)}: {value}")
 }
+
+fn padded_label(keyword: Str) -> Text { "#{keyword}".pad_end(label_width) }
 
 // Returns this keyword's line with another label and value.
 pub fn Entry.reworded(self, label: Str, rest: Str) -> Entry {

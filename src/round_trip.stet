@@ -1,4 +1,8 @@
-// Rules 1 and 6, proved of whole conversions: what goes in comes back.
+// What's proved of whole conversions. Whatever is written is accepted back (rule 9 in NOTES.md),
+// with the same points (rule 1) and header lines (rule 6), and with its units kept straight (rule
+// 8).
+//
+// Nothing calls these functions. Each one's claim proves it for every UTF-8 input.
 part of convert
 
 // An energy may be respelled when it's rebuilt, but a count may not.
@@ -15,7 +19,6 @@ pub spec fn has_same_points(before: [Point], after: [Point]) -> Bool {
 }
 
 // The CSV of any UTF-8 file is accepted back, and gives a file with all that the first one had.
-// Nothing calls this. Its claim proves it for every input.
 pub fn file_comes_back(file: Str, required: Required) -> ProofOnly<Bool> {
   claim succeeds and result
 
