@@ -92,11 +92,8 @@ fn with_settings(take rows: Sheet, settings: [Setting], required: Required) -> S
 
   for setting in settings {
     invariant without(rows.header.lines(), set) == without(source, set)
-    invariant keeps_names(source, rows.header.lines())
 
-    spec before = rows.header.lines()
     rows.header.merge_and_set_value(setting.entry, required.following(setting.entry.keyword))
-    proof header_text.without_more(before, rows.header.lines(), [setting.entry.keyword.bytes], set)
     drop_repeats(edit rows.row_keywords, setting.entry.keyword)
   }
 

@@ -227,10 +227,7 @@ pub fn Header.set_value(edit self, keyword: Str, value: Str, following: [Text]) 
       proof replacing_an_entry(old @entries, at, @entries[at], value)
       proof labels_keep_names(old self, self)
     }
-    none => {
-      proof word_is_trimmed(value)
-      @insert_in_order(Entry.standard(keyword, value), following)
-    }
+    none => @insert_in_order(Entry.standard(keyword, value), following)
   }
 }
 

@@ -117,13 +117,17 @@ fn Draft.complete(edit self, size: Size) {
   @fill_in("FORMAT", "EMSA/MAS Spectral Data File")
   spec with_format = @header.lines()
   @fill_in("VERSION", "1.0")
-  proof header_text.names_stay_kept(before, with_format, @header.lines())
   spec with_version = @header.lines()
   if @number_for("NPOINTS")?.to_int() != size { @set("NPOINTS", "{size}") }
-  proof header_text.names_stay_kept(before, with_version, @header.lines())
   spec counted = @header.lines()
   @fill_in("NCOLUMNS", "1")
-  proof header_text.names_stay_kept(before, counted, @header.lines())
+
+  // No name is lost at any of the four steps, so none is lost in all.
+  prove keeps_names(before, @header.lines()) by {
+    header_text.names_stay_kept(before, with_format, with_version)
+    header_text.names_stay_kept(before, with_version, counted)
+    header_text.names_stay_kept(before, counted, @header.lines())
+  }
 }
 
 // Returns whether the points are written as counts alone. The energies decide, whatever the header
@@ -168,7 +172,6 @@ fn Draft.describe_axis(edit self, offset: Number?, step: Number?) {
   claim values(@header.lines(), "DATATYPE") == values((old @header).lines(), "DATATYPE")
   claim gives(@header.lines(), "XPERCHAN", step) and gives(@header.lines(), "OFFSET", offset)
 
-  proof small_numerals()
   @set_number("XPERCHAN", step, "1")
   @set_number("OFFSET", offset, "0")
 }

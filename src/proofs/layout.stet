@@ -81,7 +81,6 @@ proof fn corrections_fit(first: [[u8]], second: [[u8]], third: [[u8]]) {
   claim fits_only(first, third)
 
   header_text.without_more(second, third, corrected_keywords(), fitted_keywords(first))
-  header_text.names_stay_kept(first, second, third)
 }
 
 pub proof fn other_keywords_keep_suiting(
